@@ -7,7 +7,9 @@ Strips control sequences from a captured terminal log, and prints the text that'
 | `ESC M` parameters `BEL` | cursor |
 | `ESC C` parameters `BEL` | colour |
 | `ESC T` parameters `BEL` | title |
+| `ESC B` length `:` payload | blob |
 | `ESC`, any other ASCII letter, parameters, `BEL` | other |
 
 ESC is the byte 0x1B, and BEL is 0x07. Parameters are any number of bytes other than ESC, BEL, CR
-and LF. An ESC that's followed by neither a letter nor another ESC is ordinary text.
+and LF. A length is a decimal number below 10^18, and the payload is exactly that many bytes, of any
+value. An ESC that's followed by neither a letter nor another ESC is ordinary text.

@@ -30,6 +30,24 @@ test "removing a sequence doesn't make a new one from the bytes around it" {
   expect text_of("<<C0>Thidden>") == capture("Thidden>")
 }
 
+test "a blob's payload is removed, whatever it holds" {
+  expect text_of("a<B5:hellob") == "ab"
+  expect text_of("a<B10:<C1>\r\n<B9:b") == "ab"
+  expect text_of("a<B0:b<B002:xyc") == "abc"
+}
+
+test "a byte that can't be in a blob's length ends the blob, and is kept" {
+  expect text_of("a<B:b") == "a:b"
+  expect text_of("a<B12x:b") == "ax:b"
+  expect text_of("a<B-1:b") == "a-1:b"
+  expect text_of("a<B12<C0>b") == "ab"
+}
+
+test "a blob's length has up to 18 digits, apart from leading zeros" {
+  expect text_of("a<B00{"9".repeat(18)}:payload") == "a"
+  expect text_of("a<B1{"0".repeat(18)}:text") == "a0:text"
+}
+
 test "a sequence that's cut off isn't text" {
-  expect text_of(each("a<", "a<T", "a<Tsecret")) == "a"
+  expect text_of(each("a<", "a<T", "a<Tsecret", "a<B", "a<B7", "a<B7:", "a<B7:secret")) == "a"
 }
