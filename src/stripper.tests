@@ -1,3 +1,5 @@
+import ./model
+
 // Control bytes are hard to read, so these tests write < for the introducer and > for the
 // terminator.
 fn capture(sketch: Str) -> List<u8> { sketch.bytes.replace("<", [0x1b]).replace(">", [0x07]) }
@@ -50,4 +52,41 @@ test "a blob's length has up to 18 digits, apart from leading zeros" {
 
 test "a sequence that's cut off isn't text" {
   expect text_of(each("a<", "a<T", "a<Tsecret", "a<B", "a<B7", "a<B7:", "a<B7:secret")) == "a"
+}
+
+// Feeds the capture in chunks of these sizes, and then the rest of it.
+fn expect_as_model(input: [u8], chunk_sizes: [u8]) {
+  var stripper = Stripper(), out = List<u8>(), at = 0
+  for size in chunk_sizes {
+    end = min(at + size, input.size)
+    stripper.feed_bytewise(input[at..end], edit out)
+    at = end
+  }
+
+  stripper.feed_bytewise(input[at..], edit out)
+
+  expected = model.strip(input)
+  expect out == expected.text
+  expect Class.all.map(class => Int(stripper.removed(class))) == expected.removed
+  expect stripper.broken == expected.broken_at.size
+  expect stripper.first_broken_at == expected.broken_at.first()
+  expect stripper.cut_off_at() == expected.cut_off_at
+}
+
+test "it matches the model, in any chunks" (pieces: List<model.Piece>, chunk_sizes: List<u8>) {
+  expect_as_model(model.capture_of(pieces), chunk_sizes)
+}
+
+test "it matches the model on every short capture of the bytes that matter" {
+  alphabet = capture("<>BC01:\n")
+  for number in 0..alphabet.size.pow(5) {
+    expect_as_model(List.filled_by(5, i => alphabet[(number >> (3 * i)) & 7]), [])
+  }
+}
+
+test "it matches the model wherever a capture is split and wherever it ends" {
+  input = capture("a<C31>b\r\n<B12:<Tpayload>\n<<[<Tlost\n<B1x<B0:<M>z")
+  for end in 0..=input.size {
+    for split in 0..=end { expect_as_model(input[..end], [u8(split)]) }
+  }
 }

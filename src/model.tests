@@ -1,0 +1,95 @@
+// A second reading of README.md's format, for tests to compare with. It parses a whole capture a
+// sequence at a time, and shares no code with the state machine.
+
+pub data Outcome {
+  text: List<u8> = [],
+  removed: List<Int> = [0, 0, 0, 0, 0],  // cursor, colour, title, blob and other
+  broken_at: List<Int> = [],
+  cut_off_at: Int? = none,
+}
+
+// Each size counts from the introducer.
+type Sequence = whole(size: Int) | broken(size: Int) | cut_off
+
+fn parse_with_parameters(bytes: [u8]) -> Sequence {
+  end = 2 + (bytes[2..].find_where(byte => "\x07\x1b\r\n".bytes.has(byte)) else return :cut_off)
+  if bytes[end] == 0x07 { :whole(end + 1) } else { :broken(end) }
+}
+
+fn parse_blob(bytes: [u8]) -> Sequence {
+  var end = 2
+  while end < bytes.size and bytes[end] == '0' { end += 1 }
+  limit = min(end + 18, bytes.size)
+  while end < limit and bytes[end].is_digit() { end += 1 }
+
+  if end == bytes.size { return :cut_off }
+  if end == 2 or bytes[end] != ':' { return :broken(end) }
+  size = end + 1 + (bytes[2..end].to_int() else panic("18 digits fit in an Int"))
+  if size > bytes.size { :cut_off } else { :whole(size) }
+}
+
+// Returns none if the bytes start with text.
+fn parse(bytes: [u8]) -> Sequence? {
+  match bytes {
+    [0x1b] => :cut_off
+    [0x1b, 0x1b, ..] => :broken(1)
+    [0x1b, 'B', ..] => parse_blob(bytes)
+    [0x1b, 'a'..='z' | 'A'..='Z', ..] => parse_with_parameters(bytes)
+    else => none
+  }
+}
+
+pub fn strip(capture: [u8]) -> Outcome {
+  var outcome = Outcome {}, at = 0
+  while at < capture.size {
+    match parse(capture[at..]) {
+      none => {
+        outcome.text.push(capture[at])
+        at += 1
+      }
+      some(:whole(size)) => {
+        outcome.removed["MCTB".find(capture[at + 1]) else 4] += 1
+        at += size
+      }
+      some(:broken(size)) => {
+        outcome.broken_at.push(at)
+        at += size
+      }
+      some(:cut_off) => return Outcome { ..outcome, cut_off_at: at }
+    }
+  }
+
+  outcome
+}
+
+// Random bytes seldom make a sequence, so generated captures are made of these.
+pub type Piece =
+  | fragment(Fragment)
+  | byte(u8)
+  | run(size: u8)
+  | sequence(letter: u8, parameters: u8)
+  | blob(payload: List<u8>)
+
+pub table Fragment | text: Str {
+  introducer       | "\x1b"
+  terminator       | "\x07"
+  line_feed        | "\n"
+  carriage_return  | "\r"
+  colour           | "\x1bC"
+  blob             | "\x1bB"
+  zero             | "0"
+  three            | "3"
+  colon            | ":"
+  seventeen_digits | "99999999999999999"
+}
+
+pub fn capture_of(pieces: [Piece]) -> List<u8> {
+  pieces.flat_map(piece => match piece {
+    :fragment(fragment) => copy fragment.text.bytes
+    :byte(byte) => [byte]
+    :run(size) => List.filled_by(size, i => u8(' ' + i % 200))
+    :sequence(letter, parameters) =>
+      concat(["\x1b", ["MCTmZ"[letter % 5]], ";".repeat(parameters), "\x07"])
+    :blob(payload) => concat(["\x1bB{payload.size}:", payload])
+  })
+}
