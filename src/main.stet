@@ -24,7 +24,7 @@ fn print_text(take input: io.Reader) -> Stripper {
     if size == 0 { return stripper }
 
     text.clear()
-    stripper.feed_bytewise(input.buffered(), edit text)
+    stripper.feed(input.buffered(), edit text)
     input.skip(size)
     io.write_stdout(text) catch e { fail Failure.write_failed(e) }
   }

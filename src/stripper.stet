@@ -1,4 +1,6 @@
 // Runs the state machine over a capture that arrives in chunks, and counts what it removes.
+part bulk
+
 import ./machine { Class, Mode, introducer }
 
 pub type Stripper {

@@ -6,7 +6,7 @@ fn capture(sketch: Str) -> List<u8> { sketch.bytes.replace("<", [0x1b]).replace(
 
 fn text_of(sketch: Str) -> List<u8> {
   var stripper = Stripper(), out = List<u8>()
-  stripper.feed_bytewise(capture(sketch), edit out)
+  stripper.feed(capture(sketch), edit out)
   out
 }
 
@@ -59,11 +59,11 @@ fn expect_as_model(input: [u8], chunk_sizes: [u8]) {
   var stripper = Stripper(), out = List<u8>(), at = 0
   for size in chunk_sizes {
     end = min(at + size, input.size)
-    stripper.feed_bytewise(input[at..end], edit out)
+    stripper.feed(input[at..end], edit out)
     at = end
   }
 
-  stripper.feed_bytewise(input[at..], edit out)
+  stripper.feed(input[at..], edit out)
 
   expected = model.strip(input)
   expect out == expected.text
