@@ -58,7 +58,7 @@ fn step_to_payload(remaining: Length) -> Step {
   Step { mode: :payload(remaining) }
 }
 
-pub fn step(mode: Mode, byte: u8) -> Step {
+pub inline fn step(mode: Mode, byte: u8) -> Step {
   match mode {
     :text => step_in_text(byte)
 

@@ -1,7 +1,8 @@
 // Runs the state machine over a capture that arrives in chunks, and counts what it removes.
 part bulk
 
-import ./machine { Class, Mode, introducer }
+import masks
+import ./machine { Class, Mode, introducer, terminator }
 
 pub type Stripper {
   pub readonly mode: Mode = :text,
@@ -21,7 +22,7 @@ pub fn Stripper.cut_off_at(self) -> Size? {
   if @mode is :text { none } else { @sequence_start }
 }
 
-fn Stripper.feed_byte(edit self, byte: u8, edit out: List<u8>) {
+inline fn Stripper.feed_byte(edit self, byte: u8, edit out: List<u8>) {
   step = machine.step(@mode, byte)
   match step.kept {
     :nothing => {}

@@ -90,3 +90,10 @@ test "it matches the model wherever a capture is split and wherever it ends" {
     for split in 0..=end { expect_as_model(input[..end], [u8(split)]) }
   }
 }
+
+test "it matches the model with each kind of sequence at each place in a block" {
+  middle = each("<C1>", "<[", "<<M>", "<T\n", "<T\r", "<B2:<>", "<T{"t".repeat(61)}>")
+  for gap in 0..=window_size {
+    expect_as_model(capture("<z>{"a".repeat(gap)}{middle}<M>{"b".repeat(window_size)}"), [])
+  }
+}
