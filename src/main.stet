@@ -1,6 +1,8 @@
 // seqstrip [--counts] [FILE]
 //
 // Copies a terminal capture to standard output, without its control sequences.
+must only panic explicitly
+
 import cli
 import io
 import ./machine { Class }
