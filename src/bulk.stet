@@ -65,10 +65,10 @@ inline fn Stripper.feed_run(edit self, bytes: [u8], edit out: List<u8>) -> Size 
 }
 
 // Does what `feed_bytewise` does, but takes each run of text, parameters or payload all at once.
-pub simd fn Stripper.feed(edit self, chunk: [u8], edit out: List<u8>) {
+simd fn Stripper.feed_in_bulk(edit self, chunk: [u8], edit out: List<u8>) {
+  require @has_room(chunk, out)
   claim same as Stripper.feed_bytewise
 
-  @check_position(chunk)
   prove every i in 0..=chunk.size { Stripper.feed_bytewise.reaches(i) }
 
   var at: Size = 0

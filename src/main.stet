@@ -5,6 +5,8 @@ must only panic explicitly
 
 import cli
 import io
+import system
+import ./capture
 import ./machine { Class }
 import ./stripper { Stripper }
 
@@ -20,13 +22,51 @@ type Failure = read_failed(io.Error) | write_failed(io.Error)
 
 // Prints the text of each chunk as soon as it's read.
 fn print_text(take input: io.Reader) -> Stripper {
+  proved require input.position() == 0 and input.end == system.no_limit
+  claim never uses files except [files.read]
+
+  // Whatever sizes the reads have, the text and the report are those of the whole capture.
+  claim every contents: List<u8> {
+    if succeeds and io.holds((old input).name, contents) {
+      io.printed() == capture.text_of(contents) and result.has_read(contents)
+    }
+  }
+
   var stripper = Stripper(), text = List<u8>()
   loop {
+    invariant input.name == (old input).name and input.end == system.no_limit
+    invariant every contents: List<u8> {
+      if io.holds(input.name, contents) {
+        input.position() <= contents.size
+          and stripper.has_read(contents[..input.position()])
+          and io.printed() == capture.text_of(contents[..input.position()])
+      }
+    }
+
     size = input.fill(1) catch e { fail Failure.read_failed(e) }
     if size == 0 { return stripper }
 
+    prove every contents: List<u8> {
+      if io.holds(input.name, contents) {
+        contents[..input.position() + size] == contents[..input.position()] + input.buffered()
+          and capture.text_of(contents[..input.position() + size])
+            == capture.text_of(contents[..input.position()])
+              + capture.text_from(stripper.mode, input.buffered())
+      }
+    } by {
+      if io.holds(input.name, contents) {
+        capture.splitting_changes_nothing(:text, contents[..input.position()], input.buffered())
+      }
+    }
+
     text.clear()
+    spec earlier = stripper
     stripper.feed(input.buffered(), edit text)
+    prove text == capture.text_from(earlier.mode, input.buffered())
+    prove every before: List<u8> {
+      if earlier.has_read(before) { stripper.has_read(before + input.buffered()) }
+    }
+
     input.skip(size)
     io.write_stdout(text) catch e { fail Failure.write_failed(e) }
   }

@@ -2,9 +2,11 @@
 part bulk, proofs/runs
 
 import masks
+import ./capture
 import ./machine { Class, Mode, introducer, terminator }
 
 const max_position = Size.largest()
+const max_list_size = 1 << 48
 
 pub type Stripper {
   pub readonly mode: Mode = :text,
@@ -17,7 +19,23 @@ pub type Stripper {
   claim @sequence_start <= @position and @broken <= @position
   claim every count in @removed_by_class { count <= @position }
 
-pub fn Stripper.new() -> Stripper { Stripper {} }
+// True if all that this holds is right for these bytes. It doesn't depend on how they were split.
+pub spec fn Stripper.has_read(self, bytes: [u8]) -> Bool {
+  opaque
+  @mode == capture.mode_after(:text, bytes)
+    and @position == bytes.size
+    and @sequence_start == capture.latest_start(bytes)
+    and (every class: Class { @removed(class) == capture.count_of(bytes, :removed(class)) })
+    and @broken == capture.count_of(bytes, :broken)
+    and (@first_broken_at is none) == (@broken == 0)
+    and (if @first_broken_at is some(offset) { offset == capture.first_broken(bytes) })
+}
+
+pub fn Stripper.new() -> Stripper {
+  claim result.has_read([])
+
+  Stripper {}
+}
 
 pub fn Stripper.removed(self, class: Class) -> Size { @removed_by_class[Int(class)] }
 
@@ -26,12 +44,17 @@ pub fn Stripper.cut_off_at(self) -> Size? {
   if @mode is :text { none } else { @sequence_start }
 }
 
-// No count is above the position, so this one check rules out every overflow.
-inline fn Stripper.check_position(self, chunk: [u8]) {
-  if @position + chunk.size > max_position { panic("no capture is larger than 64 PiB") }
+// No count is above the position, and the text is at most the chunk and an introducer that was held
+// back. So this rules out every overflow.
+fn Stripper.has_room(self, chunk: [u8], out: [u8]) -> Bool {
+  @position + chunk.size <= max_position and out.size + chunk.size < max_list_size
 }
 
 inline fn Stripper.feed_byte(edit self, byte: u8, edit out: List<u8>) {
+  claim every before: List<u8> {
+    if (old self).has_read(before) { @has_read(before + [byte]) }
+  }
+
   step = machine.step(@mode, byte)
   match step.kept {
     :nothing => {}
@@ -55,6 +78,34 @@ inline fn Stripper.feed_byte(edit self, byte: u8, edit out: List<u8>) {
 
 // Reads the capture's next chunk, and adds its text to `out`.
 pub fn Stripper.feed_bytewise(edit self, chunk: [u8], edit out: List<u8>) {
-  @check_position(chunk)
-  for byte in chunk { @feed_byte(byte, edit out) }
+  require @has_room(chunk, out)
+  claim never panics
+  claim terminates
+  claim out == old out + capture.text_from(old @mode, chunk)
+  claim every before: List<u8> {
+    if (old self).has_read(before) { @has_read(before + chunk) }
+  }
+
+  for at, byte in chunk {
+    invariant @position == old @position + at
+    invariant out.size + Int(@mode is :introduced) <= (old out).size + at + 1
+    invariant @mode == capture.mode_after(old @mode, chunk[..at])
+    invariant out == old out + capture.text_from(old @mode, chunk[..at])
+    invariant every before: List<u8> {
+      if (old self).has_read(before) { @has_read(before + chunk[..at]) }
+    }
+
+    @feed_byte(byte, edit out)
+  }
+}
+
+// Reads the capture's next chunk, and adds its text to `out`.
+pub fn Stripper.feed(edit self, chunk: [u8], edit out: List<u8>) {
+  claim out == old out + capture.text_from(old @mode, chunk)
+  claim every before: List<u8> {
+    if (old self).has_read(before) { @has_read(before + chunk) }
+  }
+
+  if not @has_room(chunk, out) { panic("no capture has 64 PiB, and no chunk has 256 TiB") }
+  @feed_in_bulk(chunk, edit out)
 }
