@@ -1,6 +1,8 @@
 // What the state machine makes of a whole capture, with no chunks. Claims are stated in these
 // terms.
-import ./machine { Ending, Mode, Step, introducer }
+part guarantees
+
+import ./machine { Class, Ending, Mode, introducer }
 
 pub spec fn mode_after(mode: Mode, bytes: [u8]) -> Mode {
   last = bytes.last() else return mode
