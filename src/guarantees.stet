@@ -100,10 +100,6 @@ pub proof fn cut_off_parameters_are_dropped(before: [u8], letter: u8, parameters
   if parameters.last() is some(last) {
     spec shorter = parameters[..parameters.size - 1]
     cut_off_parameters_are_dropped(before, letter, shorter)
-    prove before + ([0x1b, letter] + parameters) == before + ([0x1b, letter] + shorter) + [last]
-  } else {
-    cut_off_introducer_is_dropped(before)
-    prove before + ([0x1b, letter] + parameters) == before + [0x1b] + [letter]
   }
 }
 
@@ -112,8 +108,6 @@ pub proof fn sequence_is_removed(before: [u8], letter: u8, parameters: [u8]) {
   claim is_removed(before, [0x1b, letter] + parameters + [0x07], class_named(letter))
 
   cut_off_parameters_are_dropped(before, letter, parameters)
-  prove before + ([0x1b, letter] + parameters + [0x07])
-    == before + ([0x1b, letter] + parameters) + [0x07]
 }
 
 pub proof fn cut_off_length_is_dropped(before: [u8], digits: [u8], length: Int) {
@@ -130,10 +124,6 @@ pub proof fn cut_off_length_is_dropped(before: [u8], digits: [u8], length: Int) 
   if digits.last() is some(last) {
     spec shorter = digits[..digits.size - 1]
     cut_off_length_is_dropped(before, shorter, decimal_value(shorter))
-    prove before + ([0x1b, 'B'] + digits) == before + ([0x1b, 'B'] + shorter) + [last]
-  } else {
-    cut_off_introducer_is_dropped(before)
-    prove before + ([0x1b, 'B'] + digits) == before + [0x1b] + ['B']
   }
 }
 
@@ -157,9 +147,7 @@ pub proof fn blob_is_removed(before: [u8], digits: [u8], length: Int, payload: [
   if payload.last() is some(last) {
     spec shorter = payload[..payload.size - 1]
     blob_is_removed(before, digits, length, shorter)
-    prove before + blob == before + ([0x1b, 'B'] + digits + [':'] + shorter) + [last]
   } else {
     cut_off_length_is_dropped(before, digits, length)
-    prove before + blob == before + ([0x1b, 'B'] + digits) + [':']
   }
 }

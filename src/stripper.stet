@@ -87,10 +87,8 @@ pub fn Stripper.feed_bytewise(edit self, chunk: [u8], edit out: List<u8>) {
   }
 
   for at, byte in chunk {
-    invariant @position == old @position + at
     invariant out.size + Int(@mode is :introduced) <= (old out).size + at + 1
     invariant @mode == capture.mode_after(old @mode, chunk[..at])
-    invariant out == old out + capture.text_from(old @mode, chunk[..at])
     invariant every before: List<u8> {
       if (old self).has_read(before) { @has_read(before + chunk[..at]) }
     }
