@@ -1,4 +1,4 @@
-// The fast way to feed a Stripper. A reviewer only needs `feed`'s claim.
+// The fast way to feed a Stripper. A reviewer only needs `feed_in_bulk`'s claim.
 part of stripper
 
 // A block has a byte for each bit of a mask. The window is twice as large, so that a whole block

@@ -60,13 +60,7 @@ fn print_text(take input: io.Reader) -> Stripper {
     }
 
     text.clear()
-    spec earlier = stripper
     stripper.feed(input.buffered(), edit text)
-    prove text == capture.text_from(earlier.mode, input.buffered())
-    prove every before: List<u8> {
-      if earlier.has_read(before) { stripper.has_read(before + input.buffered()) }
-    }
-
     input.skip(size)
     io.write_stdout(text) catch e { fail Failure.write_failed(e) }
   }

@@ -76,7 +76,7 @@ inline fn Stripper.feed_byte(edit self, byte: u8, edit out: List<u8>) {
   @position += 1
 }
 
-// Reads the capture's next chunk, and adds its text to `out`.
+// The plain version of `feed`, which the fast code is proved against and timed beside.
 pub fn Stripper.feed_bytewise(edit self, chunk: [u8], edit out: List<u8>) {
   require @has_room(chunk, out)
   claim never panics

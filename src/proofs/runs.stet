@@ -1,4 +1,4 @@
-// What the bytewise loop does over each kind of run. `feed`'s proof uses these.
+// What the bytewise loop does over each kind of run. `feed_in_bulk`'s proof uses these.
 part of stripper
 
 // True if only the mode differs between the two, and that `later` has read `size` more bytes.
