@@ -18,7 +18,7 @@ That prints `$ make ok`, and on standard error:
 | Exit code | Meaning |
 |-|-|
 | 0 | Every sequence was whole |
-| 1 | Some were broken or cut off. All of the text was still printed |
+| 1 | Some were broken or cut off. The rest of the capture was still stripped and printed |
 | 2 | The command line is wrong, or the capture couldn't be read |
 | 3 | The text couldn't be written. If its reader went away, the code is 141 |
 
