@@ -3,15 +3,17 @@ import random { Rng }
 
 // A capture is made of stretches in no fixed order. `percent` is a kind's share of the bytes.
 pub table Kind | percent: Int {
-  log      | 25
-  build    | 30
-  redraw   | 30
-  progress | 3
-  blob     | 12
+  log          | 25
+  build        | 30
+  redraw       | 30
+  progress     | 3
+  blob         | 12
 }
 
-const prose = ("GET /api/v2/orders 200 in 12ms user=ann café cache miss → retrying connection "
-  + "to db-3.internal:5432 warning: unused variable in src/parser/tokens.rs:214 ✓ done ").repeat(2)
+const prose = (
+  "GET /api/v2/orders 200 in 12ms user=ann café cache miss → retrying connection "
+    + "to db-3.internal:5432 warning: unused variable in src/parser/tokens.rs:214 ✓ done "
+).repeat(2)
 
 const colours: List<Text> = ["0", "0", "1", "31", "32", "33", "1;32", "1;31", "38;5;208"]
 

@@ -32,7 +32,7 @@ pub type Kept = nothing | byte | introducer_and_byte
 
 pub data Step { mode: Mode, kept: Kept = :nothing, ending: Ending? = none }
 
-table class_of(letter: u8) -> Class {
+pub table class_of(letter: u8) -> Class {
   'M'  => :cursor
   'C'  => :colour
   'T'  => :title

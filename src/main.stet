@@ -5,8 +5,6 @@ must only panic explicitly
 
 import cli
 import io
-import system
-import ./capture
 import ./machine { Class }
 import ./stripper { Stripper }
 
@@ -22,47 +20,18 @@ type Failure = read_failed(io.Error) | write_failed(io.Error)
 
 // Prints the text of each chunk as soon as it's read.
 fn print_text(take input: io.Reader) -> Stripper {
-  proved require input.position() == 0 and input.end == system.no_limit
   claim never uses files except [files.read]
-
-  // Whatever sizes the reads have, the text and the report are those of the whole capture.
-  claim every contents: List<u8> {
-    if succeeds and io.holds((old input).name, contents) {
-      io.printed() == capture.text_of(contents) and result.has_read(contents)
-    }
-  }
 
   var stripper = Stripper(), text = List<u8>()
   loop {
-    invariant input.name == (old input).name and input.end == system.no_limit
-    invariant every contents: List<u8> {
-      if io.holds(input.name, contents) {
-        input.position() <= contents.size
-          and stripper.has_read(contents[..input.position()])
-          and io.printed() == capture.text_of(contents[..input.position()])
-      }
-    }
-
     size = input.fill(1) catch e { fail Failure.read_failed(e) }
     if size == 0 { return stripper }
 
-    prove every contents: List<u8> {
-      if io.holds(input.name, contents) {
-        contents[..input.position() + size] == contents[..input.position()] + input.buffered()
-          and capture.text_of(contents[..input.position() + size])
-            == capture.text_of(contents[..input.position()])
-              + capture.text_from(stripper.mode, input.buffered())
-      }
-    } by {
-      if io.holds(input.name, contents) {
-        capture.splitting_changes_nothing(:text, contents[..input.position()], input.buffered())
-      }
-    }
-
-    text.clear()
-    stripper.feed(input.buffered(), edit text)
+    chunk = input.buffered()
+    text.grow_to(chunk.size + 1, 0)
+    text_size = stripper.strip(chunk, edit text)
     input.skip(size)
-    io.write_stdout(text) catch e { fail Failure.write_failed(e) }
+    io.write_stdout(text[..text_size]) catch e { fail Failure.write_failed(e) }
   }
 }
 

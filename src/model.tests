@@ -1,5 +1,6 @@
 // A second reading of README.md's format, for tests to compare with. It parses a whole capture a
 // sequence at a time, and shares no code with the state machine.
+import random
 
 pub data Outcome {
   text: List<u8> = [],
@@ -92,4 +93,25 @@ pub fn capture_of(pieces: [Piece]) -> List<u8> {
       concat(["\x1b", ["MCTmZ"[letter % 5]], ";".repeat(parameters), "\x07"])
     :blob(payload) => concat(["\x1bB{payload.size}:", payload])
   })
+}
+
+// Returns a capture of about this size that's mostly short, whole sequences, as real ones are. Its
+// blobs hold captures too, which is the hardest thing for them to hold.
+pub fn session(seed: u32, size: Int) -> List<u8> {
+  var rng = random.new(seed), capture = List<u8>()
+  while capture.size < size {
+    capture.extend(capture_of([
+      match rng.below(100) {
+        0 => :blob(session(u32(rng.below(1000)), rng.below(size / 3 + 1)))
+        1 => :fragment(Fragment.all[rng.below(Fragment.all.size)])
+        2 => :byte(u8(rng.below(256)))
+        3 => :sequence(u8(rng.below(5)), u8(rng.below(256)))
+        4..=9 => :fragment(:line_feed)
+        10..=49 => :run(u8(rng.below(20)))
+        else => :sequence(u8(rng.below(2)), u8(rng.below(8)))
+      },
+    ]))
+  }
+
+  capture
 }

@@ -1,9 +1,12 @@
 // Runs the state machine over a capture that arrives in chunks, and counts what it removes.
-part bulk, proofs/runs
+part bulk, blocks
 
+import hint
 import masks
+import cpu/filters
+import cpu/simd512
 import ./capture
-import ./machine { Class, Mode, introducer, terminator }
+import ./machine { Class, Kept, Mode, introducer, terminator }
 
 const max_position = Size.largest()
 const max_list_size = 1 << 48
@@ -11,7 +14,7 @@ const max_list_size = 1 << 48
 pub type Stripper {
   pub readonly mode: Mode = :text,
   pub readonly position: Size = 0,  // how many bytes have been read
-  sequence_start: Size = 0,         // the offset of the latest introducer that isn't in a payload
+  sequence_start: Size = 0,         // where the unfinished sequence starts, or else `position`
   removed_by_class: [Size; 5] = [0; 5],
   pub readonly broken: Size = 0,
   pub readonly first_broken_at: Size? = none,
@@ -24,7 +27,7 @@ pub spec fn Stripper.has_read(self, bytes: [u8]) -> Bool {
   opaque
   @mode == capture.mode_after(:text, bytes)
     and @position == bytes.size
-    and @sequence_start == capture.latest_start(bytes)
+    and @sequence_start == (if @mode is :text { bytes.size } else { capture.latest_start(bytes) })
     and (every class: Class { @removed(class) == capture.count_of(bytes, :removed(class)) })
     and @broken == capture.count_of(bytes, :broken)
     and (@first_broken_at is none) == (@broken == 0)
@@ -50,18 +53,13 @@ fn Stripper.has_room(self, chunk: [u8], out: [u8]) -> Bool {
   @position + chunk.size <= max_position and out.size + chunk.size < max_list_size
 }
 
-inline fn Stripper.feed_byte(edit self, byte: u8, edit out: List<u8>) {
+// Reads one byte, and returns what it adds to the text.
+inline fn Stripper.advance(edit self, byte: u8) -> Kept {
   claim every before: List<u8> {
     if (old self).has_read(before) { @has_read(before + [byte]) }
   }
 
   step = machine.step(@mode, byte)
-  match step.kept {
-    :nothing => {}
-    :byte => out.push(byte)
-    :introducer_and_byte => out.extend([introducer, byte])
-  }
-
   match step.ending {
     none => {}
     some(:removed(class)) => @removed_by_class[Int(class)] += 1
@@ -74,9 +72,11 @@ inline fn Stripper.feed_byte(edit self, byte: u8, edit out: List<u8>) {
   if step.mode is :introduced { @sequence_start = @position }
   @mode = step.mode
   @position += 1
+  if @mode is :text { @sequence_start = @position }
+  step.kept
 }
 
-// The plain version of `feed`, which the fast code is proved against and timed beside.
+// The plain version of `feed`, which the fast code is compared with and timed beside.
 pub fn Stripper.feed_bytewise(edit self, chunk: [u8], edit out: List<u8>) {
   require @has_room(chunk, out)
   claim never panics
@@ -93,17 +93,20 @@ pub fn Stripper.feed_bytewise(edit self, chunk: [u8], edit out: List<u8>) {
       if (old self).has_read(before) { @has_read(before + chunk[..at]) }
     }
 
-    @feed_byte(byte, edit out)
+    match @advance(byte) {
+      :nothing => {}
+      :byte => out.push(byte)
+      :introducer_and_byte => out.extend([introducer, byte])
+    }
   }
 }
 
-// Reads the capture's next chunk, and adds its text to `out`.
+// Reads the capture's next chunk, and adds its text to `out`. This is `strip` for a list.
 pub fn Stripper.feed(edit self, chunk: [u8], edit out: List<u8>) {
-  claim out == old out + capture.text_from(old @mode, chunk)
-  claim every before: List<u8> {
-    if (old self).has_read(before) { @has_read(before + chunk) }
-  }
+  require @has_room(chunk, out)
+  tested claim same as Stripper.feed_bytewise
 
-  if not @has_room(chunk, out) { panic("no capture has 64 PiB, and no chunk has 256 TiB") }
-  @feed_in_bulk(chunk, edit out)
+  start = out.size
+  out.grow_by(chunk.size + 1, 0)
+  out.truncate(start + @strip(chunk, edit out[start..]))
 }

@@ -92,8 +92,51 @@ test "it matches the model wherever a capture is split and wherever it ends" {
 }
 
 test "it matches the model with each kind of sequence at each place in a block" {
-  middle = each("<C1>", "<[", "<<M>", "<T\n", "<T\r", "<B2:<>", "<T{"t".repeat(61)}>")
-  for gap in 0..=window_size {
-    expect_as_model(capture("<z>{"a".repeat(gap)}{middle}<M>{"b".repeat(window_size)}"), [])
+  middle = each(
+    "<C1>",
+    "<M>",
+    "<z>",
+    "<[",
+    "<<M>",
+    "<T\n",
+    "<C\r",
+    "<M<C>",
+    "<C<B0:",
+    "<B2:<>",
+    ">",
+    "<C\t>",
+    "<>",
+    "<T{"t".repeat(61)}>",
+    "<C{"1".repeat(200)}>",
+    "<M{"1".repeat(200)}\n",
+  )
+  for gap in 0..=2 * block_size {
+    expect_as_model(capture("<C>{"a".repeat(gap)}{middle}<M>{"b".repeat(2 * block_size)}"), [])
   }
+}
+
+test "it matches the model with any byte after an introducer, or in parameters" {
+  padding = "a".repeat(block_size)
+  for byte in 0..256 {
+    expect_as_model(concat(["\x1b", [u8(byte)], "1\x07", padding]), [])
+    expect_as_model(concat(["\x1bC", [u8(byte)], "1\x07", padding]), [])
+  }
+}
+
+test "it matches the model where a long stretch of text or parameters starts and ends" {
+  (opening, closing) = each(("", "<C>"), ("<T", ">"), ("<M", "\n"), ("<M", ""))
+  for size in 2 * stretch_size - block_size..=2 * stretch_size + 2 * block_size {
+    expect_as_model(capture("a{opening}{"b".repeat(size)}{closing}{"c".repeat(block_size)}"), [])
+  }
+}
+
+test "it matches the model on sessions" (seed: u32, chunk_sizes: List<u8>) {
+  expect_as_model(model.session(seed, 3000), chunk_sizes)
+}
+
+test "blocks are stripped up to a blob, without the state machine's help" {
+  input = capture("{"<M1;2><C31>ab\r\n<Tt>><[<z>".repeat(20)}<B0:{"a".repeat(block_size)}")
+  var out = List<u8>.filled(input.size, 0)
+  expect strip_blocks(input, edit out)
+    == Taken { size: 500, text_size: 140, removed_by_class: [20, 20, 20, 0, 20] }
 }
