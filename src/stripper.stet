@@ -1,5 +1,5 @@
 // Runs the state machine over a capture that arrives in chunks, and counts what it removes.
-part bulk, blocks
+part bulk, blocks, guessing
 
 import hint
 import masks
@@ -20,6 +20,8 @@ pub type Stripper {
   pub readonly first_broken_at: Size? = none,
 }
   claim @sequence_start <= @position and @broken <= @position
+  claim if @mode is :text { @sequence_start == @position }
+  claim if @first_broken_at is some(offset) { offset <= @position }
   claim every count in @removed_by_class { count <= @position }
 
 // True if all that this holds is right for these bytes. It doesn't depend on how they were split.

@@ -64,7 +64,10 @@ fn expect_as_model(input: [u8], chunk_sizes: [u8]) {
   }
 
   stripper.feed(input[at..], edit out)
+  expect_outcome(input, stripper, out)
+}
 
+fn expect_outcome(input: [u8], stripper: Stripper, out: [u8]) {
   expected = model.strip(input)
   expect out == expected.text
   expect Class.all.map(class => Int(stripper.removed(class))) == expected.removed
@@ -139,4 +142,29 @@ test "blocks are stripped up to a blob, without the state machine's help" {
   var out = List<u8>.filled(input.size, 0)
   expect strip_blocks(input, edit out)
     == Taken { size: 500, text_size: 140, removed_by_class: [20, 20, 20, 0, 20] }
+}
+
+fn expect_as_model_with_guesses(input: [u8], chunk_size: Int) {
+  var stripper = Stripper(), out = List<u8>()
+  for chunk in input.chunks(chunk_size) { stripper.feed_with_guess(chunk, edit out) }
+  expect_outcome(input, stripper, out)
+}
+
+test "guessing matches the model on sessions" (seed: u32, chunk_size: u8) {
+  expect_as_model_with_guesses(model.session(seed, 6000), 1 + 8 * Int(chunk_size))
+}
+
+test "guessing matches the model whatever the chunk starts and ends in" {
+  opening = each("", "<", "<T", "<B", "<B0", "<B9:", "<B900:", "<B9999:", "<M\n")
+  ending = each("", "<", "<T", "<B7:", "<M\n<C\n")
+  first = each("", "[", "1:", "<")
+  filler = "text<C1>".repeat(100)
+  input = capture("{opening.pad_start(1000)}{first}{filler}{ending}")
+  expect_as_model_with_guesses(input, 1000)
+}
+
+test "a guess starts soon after a payload of arbitrary bytes" {
+  payload = List.filled_by(5000, i => u8(i * 7 % 256))
+  start = likely_boundary(concat([payload, "a line of text\n".repeat(100)]))
+  expect payload.size < start < payload.size + 3 * sample_size
 }
