@@ -4,9 +4,19 @@
 must only panic explicitly
 
 import cli
+import cores
 import io
 import ./machine { Class }
+import ./relay { Failure }
 import ./stripper { Stripper }
+
+// Starting cores takes about as long as stripping this much on one.
+const large_size = 4 << 20
+
+const file_chunk_size = 256 << 10
+
+// More would mostly wait for their turns to print.
+const max_file_cores = 8
 
 // Strips control sequences from a terminal capture, and prints the text.
 data Options {
@@ -16,12 +26,8 @@ data Options {
 
 Options is cli.Cli { file as "FILE", counts as "-c --counts" }
 
-type Failure = read_failed(io.Error) | write_failed(io.Error)
-
 // Prints the text of each chunk as soon as it's read.
-fn print_text(take input: io.Reader) -> Stripper {
-  claim never uses files except [files.read]
-
+fn print_in_order(take input: io.Reader) -> Stripper {
   var stripper = Stripper(), text = List<u8>()
   loop {
     size = input.fill(1) catch e { fail Failure.read_failed(e) }
@@ -32,6 +38,33 @@ fn print_text(take input: io.Reader) -> Stripper {
     text_size = stripper.strip(chunk, edit text)
     input.skip(size)
     io.write_stdout(text[..text_size]) catch e { fail Failure.write_failed(e) }
+  }
+}
+
+fn print_file(take file: io.File) -> Stripper {
+  stat = file.stat() catch e { fail Failure.read_failed(e) }
+  if stat.kind is :file and Size.of(stat.size) is some(size) and size >= large_size {
+    core_count = min(cores.count(), max_file_cores)
+    if core_count > 1 {
+      return relay.print_file(file, size, file_chunk_size, core_count)
+    }
+  }
+
+  print_in_order(file.into_reader())
+}
+
+// Returns none for standard input, unless that's redirected from a file.
+fn open(path: Path?) -> io.File? {
+  if path is some(name) { io.open(name) } else { io.open_stdin() }
+}
+
+fn print_text(path: Path?) -> Stripper {
+  claim never uses files except [files.read]
+
+  opened = open(path) catch e { fail Failure.read_failed(e) }
+  match take opened {
+    some(file) => print_file(file)
+    none => print_in_order(io.stdin())
   }
 }
 
@@ -58,8 +91,7 @@ fn report_damage(stripper: Stripper) -> u8 {
 }
 
 fn run(options: Options) -> u8 {
-  input = io.reader_or_stdin(options.file?.path()) catch e { fail Failure.read_failed(e) }
-  stripper = print_text(input)
+  stripper = print_text(options.file?.path())
   if options.counts { report_counts(stripper) }
   report_damage(stripper)
 }

@@ -1,6 +1,8 @@
 // A second reading of README.md's format, for tests to compare with. It parses a whole capture a
 // sequence at a time, and shares no code with the state machine.
 import random
+import ./machine { Class }
+import ./stripper { Stripper }
 
 pub data Outcome {
   text: List<u8> = [],
@@ -61,6 +63,16 @@ pub fn strip(capture: [u8]) -> Outcome {
   }
 
   outcome
+}
+
+// Compares a Stripper that has read the capture, and the text that it gave, with the model.
+pub fn expect_outcome(capture: [u8], stripper: Stripper, text: [u8]) {
+  expected = strip(capture)
+  expect text == expected.text
+  expect Class.all.map(class => Int(stripper.removed(class))) == expected.removed
+  expect stripper.broken == expected.broken_at.size
+  expect stripper.first_broken_at == expected.broken_at.first()
+  expect stripper.cut_off_at() == expected.cut_off_at
 }
 
 // Random bytes seldom make a sequence, so generated captures are made of these.

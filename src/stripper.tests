@@ -64,16 +64,7 @@ fn expect_as_model(input: [u8], chunk_sizes: [u8]) {
   }
 
   stripper.feed(input[at..], edit out)
-  expect_outcome(input, stripper, out)
-}
-
-fn expect_outcome(input: [u8], stripper: Stripper, out: [u8]) {
-  expected = model.strip(input)
-  expect out == expected.text
-  expect Class.all.map(class => Int(stripper.removed(class))) == expected.removed
-  expect stripper.broken == expected.broken_at.size
-  expect stripper.first_broken_at == expected.broken_at.first()
-  expect stripper.cut_off_at() == expected.cut_off_at
+  model.expect_outcome(input, stripper, out)
 }
 
 test "it matches the model, in any chunks" (pieces: List<model.Piece>, chunk_sizes: List<u8>) {
@@ -147,7 +138,7 @@ test "blocks are stripped up to a blob, without the state machine's help" {
 fn expect_as_model_with_guesses(input: [u8], chunk_size: Int) {
   var stripper = Stripper(), out = List<u8>()
   for chunk in input.chunks(chunk_size) { stripper.feed_with_guess(chunk, edit out) }
-  expect_outcome(input, stripper, out)
+  model.expect_outcome(input, stripper, out)
 }
 
 test "guessing matches the model on sessions" (seed: u32, chunk_size: u8) {

@@ -1,6 +1,6 @@
 #!/bin/sh
-# Pipes a capture of more than 4 GiB through the built program, $PROGRAM, and checks its text, its
-# counts and an offset that doesn't fit in 32 bits.
+# Gives a capture of more than 4 GiB to the built program, $PROGRAM, as a file and through a pipe.
+# Checks its text, its counts and an offset that doesn't fit in 32 bits.
 set -eu
 
 # Prints the line $2, $1 times.
@@ -12,21 +12,18 @@ line=$(printf '\033Tbuild\007$ make \033C1;32\007ok\033C0\007 \033B3:\033C\007\0
 text=$(printf '$ make ok \033[K')
 header=$(printf '\033B%s:' $payload)
 
-{
-  repeat $lines "$line"
-  printf %s "$header"
-  head -c $payload /dev/zero
-  repeat $lines 'A stretch of ordinary text, with no sequences.'
-  printf '\033Tcut'
-} | { "$PROGRAM" --counts 2> err || echo "exit $?" >> err; } | cksum > sum
+# The payload is a hole, so it takes no space on the disk.
+{ repeat $lines "$line"; printf %s "$header"; } > capture
+dd of=capture bs=1 count=0 seek=$(($(wc -c < capture) + payload)) 2> /dev/null
+{ repeat $lines 'A stretch of ordinary text, with no sequences.'; printf '\033Tcut'; } >> capture
 
 {
   repeat $lines "$text"
   repeat $lines 'A stretch of ordinary text, with no sequences.'
-} | cksum | diff - sum
+} | cksum > expected_sum
 
 offset=$((lines * (${#line} + 1) + ${#header} + payload + lines * 47))
-diff - err <<END
+cat > expected_err <<END
 cursor $lines
 colour $((2 * lines))
 title $lines
@@ -35,3 +32,15 @@ other 0
 seqstrip: dropped a sequence cut off at the end: 5 bytes from offset $offset
 exit 1
 END
+
+check() {
+  { "$PROGRAM" --counts "$@" 2> err || echo "exit $?" >> err; } | cksum | diff expected_sum -
+  diff expected_err err
+}
+
+check capture
+cat capture | check
+
+# Every core stops when the reader goes away.
+{ "$PROGRAM" < capture || echo $? > code; } | head -c 10000000 > /dev/null
+echo 141 | diff - code
