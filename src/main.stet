@@ -15,8 +15,9 @@ const large_size = 4 << 20
 
 const file_chunk_size = 256 << 10
 
-// More would mostly wait for their turns to print.
+// More would mostly wait for their turns.
 const max_file_cores = 8
+const max_pipe_cores = 2
 
 // Strips control sequences from a terminal capture, and prints the text.
 data Options {
@@ -26,19 +27,17 @@ data Options {
 
 Options is cli.Cli { file as "FILE", counts as "-c --counts" }
 
-// Prints the text of each chunk as soon as it's read.
-fn print_in_order(take input: io.Reader) -> Stripper {
-  var stripper = Stripper(), text = List<u8>()
-  loop {
-    size = input.fill(1) catch e { fail Failure.read_failed(e) }
-    if size == 0 { return stripper }
+// Prints the text of the next chunk as soon as it's read. Returns false at the end of the input.
+fn print_chunk(edit input: io.Reader, edit stripper: Stripper, edit text: List<u8>) -> Bool {
+  size = input.fill(1) catch e { fail Failure.read_failed(e) }
+  if size == 0 { return false }
 
-    chunk = input.buffered()
-    text.grow_to(chunk.size + 1, 0)
-    text_size = stripper.strip(chunk, edit text)
-    input.skip(size)
-    io.write_stdout(text[..text_size]) catch e { fail Failure.write_failed(e) }
-  }
+  chunk = input.buffered()
+  text.grow_to(chunk.size + 1, 0)
+  text_size = stripper.strip(chunk, edit text)
+  input.skip(size)
+  io.write_stdout(text[..text_size]) catch e { fail Failure.write_failed(e) }
+  true
 }
 
 fn print_file(take file: io.File) -> Stripper {
@@ -50,7 +49,20 @@ fn print_file(take file: io.File) -> Stripper {
     }
   }
 
-  print_in_order(file.into_reader())
+  var input = file.into_reader(), stripper = Stripper(), text = List<u8>()
+  while print_chunk(edit input, edit stripper, edit text) {}
+  stripper
+}
+
+// Starts on one core, and goes on to more if the input turns out to be large.
+fn print_stdin() -> Stripper {
+  var input = io.stdin(), stripper = Stripper(), text = List<u8>()
+  while stripper.position < large_size {
+    if not print_chunk(edit input, edit stripper, edit text) { return stripper }
+  }
+
+  // One core is left for the pipe's writer.
+  relay.print_rest_of_stdin(stripper, (cores.count() - 1).clamp(1, max_pipe_cores))
 }
 
 // Returns none for standard input, unless that's redirected from a file.
@@ -64,7 +76,7 @@ fn print_text(path: Path?) -> Stripper {
   opened = open(path) catch e { fail Failure.read_failed(e) }
   match take opened {
     some(file) => print_file(file)
-    none => print_in_order(io.stdin())
+    none => print_stdin()
   }
 }
 

@@ -3,6 +3,7 @@
 import cores
 import io
 import ./stripper { Guess, Stripper }
+import ./tap { Tap }
 import ./turns { Turns }
 
 pub type Failure = read_failed(io.Error) | write_failed(io.Error)
@@ -61,7 +62,49 @@ pub fn print_file(file: io.File, size: Size, chunk_size: ChunkSize, core_count: 
   printing = Turns()
   with Baton = Holder { stripper: Stripper() } {
     cores.each(core_count, _ => {
-      work_on_file(file, size, chunk_size, printing) catch turns.Canceled(_) {}
+      work_on_file(file, size, chunk_size, printing) catch turns.NoTurn(_) {}
+    })
+
+    Baton.get()
+  }
+}
+
+// One core's share of `print_rest_of_stdin`. Cores take turns to read as well as to print.
+fn work_on_stdin(reading: Turns, printing: Turns) {
+  opened = Tap.open()
+  var chunk = List<u8>(), text = List<u8>()
+  chunk.reserve_exact(tap.capacity)
+  loop {
+    number = reading.take_number()
+    reading.wait_for(number)
+    if opened is some(own_tap) and own_tap.set_aside() is some(size) {
+      reading.end_turn()
+      own_tap.collect(size, edit chunk)
+    } else {
+      next = io.read_stdin_chunk() catch e {
+        printing.wait_for(number)
+        fail Failure.read_failed(e)
+      }
+
+      chunk = next else return reading.close()
+      reading.end_turn()
+    }
+
+    text.grow_to(chunk.size + 2, 0)
+    print_in_turn(printing, number, chunk, edit text)
+    printing.end_turn()
+  }
+}
+
+// Prints the text of what's left of standard input, as it arrives. `stripper` has read its start.
+pub fn print_rest_of_stdin(stripper: Stripper, core_count: Int) -> Stripper {
+  require core_count <= 256
+
+  reading = Turns()
+  printing = Turns()
+  with Baton = Holder { stripper } {
+    cores.each(core_count, _ => {
+      work_on_stdin(reading, printing) catch turns.NoTurn(_) {}
     })
 
     Baton.get()

@@ -1,5 +1,5 @@
 import shared_memory { FakeWords }
-import system { FakeDisk, FakeStdout }
+import system { FakeDisk, FakeStdin, FakeStdout }
 import ./model
 
 with Fs, Disk, FileInfo, FileControl = FakeDisk.new(), Stdout, Console = FakeStdout.new()
@@ -46,4 +46,32 @@ test "a write that fails stops every core" {
   Stdout.write_unbuffered.answer_next(:failed(:closed))
   simulate(only: [], () => { expect print_file(file, 10, 1, 3) fails :write_failed(_) })
   expect Stdout.write_unbuffered.calls.size == 1
+}
+
+// With no private pipe, the cores read in the ordinary way. The scripts in test/ use real pipes.
+fn refuse_pipes() {
+  for _ in 0..3 { Exec.pipe.answer_next(:failed(:too_many)) }
+}
+
+test "cores print the rest of standard input, however it's split" (seed: u32, start: u8)
+    with Stdin = FakeStdin.new([]) {
+  capture = model.session(seed, 3000)
+  var stripper = Stripper(), text = List<u8>()
+  stripper.feed(capture[..start], edit text)
+  for i, piece in capture[start..].chunks(700) { Stdin.after(1ms * i, piece) }
+
+  refuse_pipes()
+  finished = simulate(only: [], () => print_rest_of_stdin(stripper, 3))
+  model.expect_outcome(capture, finished, text + Stdout.out)
+}
+
+test "standard input that fails leaves the text before it" with Stdin = FakeStdin.new("lost") {
+  refuse_pipes()
+  Stdin.read.answer_next(:ok(copy "kept".bytes))
+  Stdin.read.answer_next(:failed(:other))
+  simulate(only: [], () => {
+    expect print_rest_of_stdin(Stripper(), 3) fails :read_failed(_)
+  })
+
+  expect Stdout.out == "kept"
 }

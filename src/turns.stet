@@ -14,8 +14,11 @@ const turns_ended = 16
 const sleepers = 17
 const word_count = 32
 
-// The wait was given up because another core failed.
-pub data Canceled {}
+// A count of turns that no run reaches.
+const closed = u64.max_value()
+
+// The turn will never come, because the turns were closed or another core failed.
+pub data NoTurn {}
 
 pub type Turns { words: Words } where words.size == word_count
 
@@ -29,19 +32,33 @@ pub fn Turns.take_number(self) -> u64 { @words.add(numbers_taken, 1) }
 
 // Returns once the turns of all smaller numbers have ended.
 pub fn Turns.wait_for(self, number: u64) {
-  for _ in 0..looks_before_sleeping {
-    if @words.get(turns_ended) == number { return }
+  var looks = 0
+  while looks < looks_before_sleeping and @words.get(turns_ended) < number {
     shared_memory.pause()
+    looks += 1
   }
 
-  // A turn that ends after this sees the sleeper, and one that ended before is seen by the test.
-  _ = @words.add(sleepers, 1)
-  has_come = turn_ended.wait_until(() => @words.get(turns_ended) == number)
-  _ = @words.add(sleepers, u64.wrap(-1))
-  if not has_come { fail Canceled {} }
+  if looks == looks_before_sleeping {
+    // A turn that ends after this sees the sleeper, and one that ended before is seen by the test.
+    _ = @words.add(sleepers, 1)
+    _ = turn_ended.wait_until(() => @words.get(turns_ended) >= number)
+    _ = @words.add(sleepers, u64.wrap(-1))
+  }
+
+  if @words.get(turns_ended) != number { fail NoTurn {} }
+}
+
+fn Turns.wake_sleepers(self) {
+  if @words.get(sleepers) > 0 { turn_ended.wake_all() }
 }
 
 pub fn Turns.end_turn(self) {
   _ = @words.add(turns_ended, 1)
-  if @words.get(sleepers) > 0 { turn_ended.wake_all() }
+  @wake_sleepers()
+}
+
+// Ends the caller's turn, and makes it the last.
+pub fn Turns.close(self) {
+  _ = @words.swap(turns_ended, closed)
+  @wake_sleepers()
 }
