@@ -1,6 +1,5 @@
 // Strips 64 bytes at a time, with no branch for each sequence. A mask has a bit for each byte of a
-// block. Arithmetic on masks finds the bytes that are in sequences, and the rest are packed
-// together.
+// block. Arithmetic on masks finds the bytes that are in sequences, and the rest are packed.
 part of stripper
 
 const block_size = 64
@@ -13,6 +12,18 @@ type Block = [u8; block_size]
 // How much of a chunk was stripped, and what it held.
 data Taken { size: Size, text_size: Size, removed_by_class: [Int; 5] }
 
+// Progress through some bytes. A sequence is counted at its introducer, in the counts that it takes
+// the fewest instructions to keep.
+data Scan {
+  at: Size = 0,   // how many bytes have been read
+  end: Size = 0,  // how many have been written
+  open: u64 = 0,  // 1 if `at` is in a sequence, and otherwise 0
+  sequences: Size = 0,
+  not_colours: Size = 0,
+  titles: Size = 0,
+  others: Size = 0,
+}
+
 inline fn block_at(bytes: [u8], at: Size) -> Block {
   proved require at + block_size <= bytes.size
 
@@ -23,20 +34,91 @@ inline fn block_at(bytes: [u8], at: Size) -> Block {
 
 inline fn mask_of(block: Block, byte: u8) -> u64 { masks.bitmask_x64(k => block[k] == byte) }
 
-// Copies the whole blocks of text that `bytes` starts with, and returns their size.
-inline fn copy_text_blocks(bytes: [u8], edit out: [u8]) -> Size {
-  proved require out.size >= bytes.size
-  claim result <= bytes.size
+// True if there's a block to read, and the byte after it, which may be a class letter.
+inline fn Scan.has_block(self, bytes: [u8]) -> Bool { @at + block_size < bytes.size }
 
-  var at: Size = 0
-  while at + block_size <= bytes.size {
-    block = block_at(bytes, at)
+// A chunk is too large for the first-level cache.
+inline fn Scan.prefetch(self, bytes: [u8], out: [u8]) {
+  bytes.prefetch(@at + 2 * stretch_size)
+  out.prefetch(@end + stretch_size)
+}
+
+// Copies blocks until one has an introducer.
+inline fn Scan.copy_text(edit self, bytes: [u8], edit out: [u8]) {
+  while @has_block(bytes) {
+    invariant @end <= @at and old @at <= @at <= bytes.size
+
+    @prefetch(bytes, out)
+    block = block_at(bytes, @at)
     if mask_of(block, introducer) != 0 { break }
-    for k in 0..block_size { out[at + k] = block[k] }
-    at += block_size
+    for k in 0..block_size { out[@end + k] = block[k] }
+    @at += block_size
+    @end += block_size
+  }
+}
+
+// Strips a block whose only sequences are whole cursor moves and colours, as most are. For any
+// other, it does nothing and returns false.
+inline fn Scan.strip_usual_block(edit self, bytes: [u8], edit out: [u8]) -> Bool {
+  @prefetch(bytes, out)
+  block = block_at(bytes, @at)
+  next = block_at(bytes, @at + 1)
+  introducers = mask_of(block, introducer)
+  terminators = mask_of(block, terminator)
+  controls = masks.bitmask_x64(k => block[k] <= introducer)
+  not_colours = masks.bitmask_x64(k => (block[k] == introducer) & (next[k] != 'C'))
+  unusual = masks.bitmask_x64(k => (block[k] == introducer) & (next[k] != 'C') & (next[k] != 'M'))
+
+  // If introducers and terminators take turns, this has the bits from each introducer up to its
+  // terminator. They do if the introducers turn out to be the only control bytes in it.
+  inside = terminators -% introducers -% @open
+  if unusual != 0 or (inside & controls) != introducers { return false }
+
+  @sequences += introducers.count_ones()
+  @not_colours += not_colours.count_ones()
+  @end = filters.append_selected_u8(block, ~(inside | terminators), edit out, @end)
+  @open = inside >> 63
+  @at += block_size
+  true
+}
+
+// Strips any block. If it has a blob or damage, this stops there and returns false.
+inline fn Scan.strip_block(edit self, bytes: [u8], edit out: [u8]) -> Bool {
+  @prefetch(bytes, out)
+  block = block_at(bytes, @at)
+  next = block_at(bytes, @at + 1)
+  introducers = mask_of(block, introducer)
+  terminators = mask_of(block, terminator)
+  parameters = ~(introducers | terminators | mask_of(block, '\n') | mask_of(block, '\r'))
+  starts = introducers & masks.bitmask_x64(k => (next[k] | 0x20) -% 'a' < 26)
+
+  // A bit that's added after each start is carried through the parameters, to the byte after them.
+  carried = parameters +% ((starts <<% 1) | @open)
+  ends = carried & ~parameters
+  dropped = (carried ^ parameters) | starts
+  obstacles =
+    (ends & ~terminators) | (introducers & (mask_of(next, 'B') | mask_of(next, introducer)))
+  before_obstacle = ~obstacles & (obstacles -% 1)
+
+  counted = starts & before_obstacle
+  not_colours = counted & ~mask_of(next, 'C')
+  titles = counted & mask_of(next, 'T')
+  @sequences += counted.count_ones()
+  @not_colours += not_colours.count_ones()
+  @titles += titles.count_ones()
+  @others += (not_colours & ~titles & ~mask_of(next, 'M')).count_ones()
+  @end = filters.append_selected_u8(block, ~dropped & before_obstacle, edit out, @end)
+
+  size = masks.first_set_bit(obstacles)
+  if size < block_size {
+    @open = (ends >> size) & 1
+    @at += size
+    return false
   }
 
-  at
+  @open = (dropped & ~ends) >> 63
+  @at += block_size
+  true
 }
 
 // Strips text and whole sequences from the start of `bytes`, which is outside any sequence. It
@@ -45,86 +127,45 @@ inline fn strip_blocks(bytes: [u8], edit out: [u8]) -> Taken {
   proved require out.size >= bytes.size
   claim result.text_size <= result.size <= bytes.size
 
-  // A sequence is counted at its introducer. `open` is 1 if the next block starts in one.
-  var at: Size = 0, end: Size = 0, open: u64 = 0
-  var sequences = 0, not_colours = 0, titles = 0, others = 0, is_stopped = false
-  last = bytes.size - block_size - 1
-  while at <= last and not is_stopped {
-    invariant end <= at
+  var scan = Scan {}
+  while scan.has_block(bytes) {
+    invariant scan.end <= scan.at <= bytes.size
+    invariant scan.sequences <= scan.at and scan.not_colours <= scan.at
+    invariant scan.titles <= scan.at and scan.others <= scan.at
 
-    sequences_before = sequences
-    stretch_last = min(at + stretch_size - block_size, last)
-    while at <= stretch_last {
-      invariant end <= at <= bytes.size
+    sequences_before = scan.sequences
+    start = scan.at
+    var is_usual = scan.at + stretch_size < bytes.size
+    if is_usual {
+      for i in 0..stretch_size / block_size {
+        invariant scan.at == start + i * block_size and scan.end <= scan.at
+        invariant scan.sequences <= scan.at and scan.not_colours <= scan.at
 
-      block = block_at(bytes, at)
-      next = block_at(bytes, at + 1)
-      introducers = mask_of(block, introducer)
-      terminators = mask_of(block, terminator)
-      controls = masks.bitmask_x64(k => block[k] <= introducer)
-      not_colour = masks.bitmask_x64(k => (block[k] == introducer) & (next[k] != 'C'))
-      unusual =
-        masks.bitmask_x64(k => (block[k] == introducer) & (next[k] != 'C') & (next[k] != 'M'))
-
-      // If introducers and terminators take turns, this has the bits from each introducer up to its
-      // terminator. They do if the introducers turn out to be the only control bytes in it.
-      inside = terminators -% introducers -% open
-      if unusual == 0 and (inside & controls) == introducers {
-        sequences += introducers.count_ones()
-        not_colours += not_colour.count_ones()
-        end = filters.append_selected_u8(block, ~(inside | terminators), edit out, end)
-        open = inside >> 63
-        at += block_size
-        continue
+        if not scan.strip_usual_block(bytes, edit out) {
+          is_usual = false
+          break
+        }
       }
-
-      hint.cold_path()
-
-      // Adding a bit after each start carries it through the parameters, to the byte that ends
-      // them.
-      starts = introducers & masks.bitmask_x64(k => (next[k] | 0x20) -% 'a' < 26)
-      parameters = ~(introducers | terminators | mask_of(block, '\n') | mask_of(block, '\r'))
-      carried = parameters +% ((starts <<% 1) | open)
-      ends = carried & ~parameters
-      dropped = (carried ^ parameters) | starts
-      obstacles =
-        (ends & ~terminators) | (introducers & (mask_of(next, 'B') | mask_of(next, introducer)))
-
-      before_obstacle = ~obstacles & (obstacles -% 1)
-      counted = starts & before_obstacle
-      sequences += counted.count_ones()
-      not_colours += (counted & not_colour).count_ones()
-      title_starts = mask_of(next, 'T')
-      titles += (counted & title_starts).count_ones()
-      others += (counted & unusual & ~title_starts).count_ones()
-      end = filters.append_selected_u8(block, ~dropped & before_obstacle, edit out, end)
-
-      size = masks.first_set_bit(obstacles)
-      at += size
-      if size < block_size {
-        open = (ends >> size) & 1
-        is_stopped = true
-        break
-      }
-
-      open = (dropped & ~ends) >> 63
     }
 
-    if sequences == sequences_before and open == 0 and not is_stopped {
-      size = copy_text_blocks(bytes[at..], edit out[end..])
-      at += size
-      end += size
+    if not is_usual {
+      if not scan.strip_block(bytes, edit out) { break }
+    } else if scan.sequences == sequences_before and scan.open == 0 {
+      scan.copy_text(bytes, edit out)
     }
   }
 
-  var removed_by_class = [not_colours - titles - others, sequences - not_colours, titles, 0, others]
+  cursors = scan.not_colours - scan.titles - scan.others
+  colours = scan.sequences - scan.not_colours
+  var removed_by_class = [cursors, colours, scan.titles, 0, scan.others], size = scan.at
 
   // Leave a sequence that hasn't ended to the state machine.
-  if open != 0 {
-    at = bytes[..at].find_last(introducer) else panic("an open sequence has an introducer")
-    removed_by_class[Int(machine.class_of(bytes[at + 1]))] -= 1
+  if scan.open != 0 {
+    size = bytes[..size].find_last(introducer) else panic("an open sequence has an introducer")
+    letter = bytes.get(size + 1) else panic("an open sequence has a class letter")
+    removed_by_class[Int(machine.class_of(letter))] -= 1
   }
 
-  if end > at { panic("stripping adds no bytes") }
-  Taken { size: at, text_size: end, removed_by_class }
+  if scan.end > size { panic("stripping adds no bytes") }
+  Taken { size, text_size: scan.end, removed_by_class }
 }

@@ -1,7 +1,6 @@
 // Runs the state machine over a capture that arrives in chunks, and counts what it removes.
 part bulk, blocks, guessing
 
-import hint
 import masks
 import cpu/filters
 import cpu/simd512
