@@ -7,16 +7,19 @@ const block_size = 64
 // After this many bytes with no sequence, it's quicker to look for the next introducer and copy.
 const stretch_size = 8 * block_size
 
+// A chunk is too large for the first-level cache.
+const prefetch_distance = 1024
+
 type Block = [u8; block_size]
 
 // How much of a chunk was stripped, and what it held.
 data Taken { size: Size, text_size: Size, removed_by_class: [Int; 5] }
 
-// Progress through some bytes. A sequence is counted at its introducer, in the counts that it takes
+// Progress through a buffer. A sequence is counted at its introducer, in the counts that it takes
 // the fewest instructions to keep.
 data Scan {
-  at: Size = 0,   // how many bytes have been read
-  end: Size = 0,  // how many have been written
+  at: Size,       // where to read
+  end: Size,      // where to write
   open: u64 = 0,  // 1 if `at` is in a sequence, and otherwise 0
   sequences: Size = 0,
   not_colours: Size = 0,
@@ -35,23 +38,17 @@ inline fn block_at(bytes: [u8], at: Size) -> Block {
 inline fn mask_of(block: Block, byte: u8) -> u64 { masks.bitmask_x64(k => block[k] == byte) }
 
 // True if there's a block to read, and the byte after it, which may be a class letter.
-inline fn Scan.has_block(self, bytes: [u8]) -> Bool { @at + block_size < bytes.size }
-
-// A chunk is too large for the first-level cache.
-inline fn Scan.prefetch(self, bytes: [u8], out: [u8]) {
-  bytes.prefetch(@at + 2 * stretch_size)
-  out.prefetch(@end + stretch_size)
-}
+inline fn Scan.has_block(self, buffer: [u8]) -> Bool { @at + block_size < buffer.size }
 
 // Copies blocks until one has an introducer.
-inline fn Scan.copy_text(edit self, bytes: [u8], edit out: [u8]) {
-  while @has_block(bytes) {
-    invariant @end <= @at and old @at <= @at <= bytes.size
+inline fn Scan.copy_text(edit self, edit buffer: [u8]) {
+  while @has_block(buffer) {
+    invariant old @end <= @end <= @at and old @at <= @at <= buffer.size
 
-    @prefetch(bytes, out)
-    block = block_at(bytes, @at)
+    buffer.prefetch(@at + prefetch_distance)
+    block = block_at(buffer, @at)
     if mask_of(block, introducer) != 0 { break }
-    for k in 0..block_size { out[@end + k] = block[k] }
+    for k in 0..block_size { buffer[@end + k] = block[k] }
     @at += block_size
     @end += block_size
   }
@@ -59,10 +56,10 @@ inline fn Scan.copy_text(edit self, bytes: [u8], edit out: [u8]) {
 
 // Strips a block whose only sequences are whole cursor moves and colours, as most are. For any
 // other, it does nothing and returns false.
-inline fn Scan.strip_usual_block(edit self, bytes: [u8], edit out: [u8]) -> Bool {
-  @prefetch(bytes, out)
-  block = block_at(bytes, @at)
-  next = block_at(bytes, @at + 1)
+inline fn Scan.strip_usual_block(edit self, edit buffer: [u8]) -> Bool {
+  buffer.prefetch(@at + prefetch_distance)
+  block = block_at(buffer, @at)
+  next = block_at(buffer, @at + 1)
   introducers = mask_of(block, introducer)
   terminators = mask_of(block, terminator)
   controls = masks.bitmask_x64(k => block[k] <= introducer)
@@ -76,17 +73,17 @@ inline fn Scan.strip_usual_block(edit self, bytes: [u8], edit out: [u8]) -> Bool
 
   @sequences += introducers.count_ones()
   @not_colours += not_colours.count_ones()
-  @end = filters.append_selected_u8(block, ~(inside | terminators), edit out, @end)
+  @end = filters.append_selected_u8(block, ~(inside | terminators), edit buffer, @end)
   @open = inside >> 63
   @at += block_size
   true
 }
 
 // Strips any block. If it has a blob or damage, this stops there and returns false.
-inline fn Scan.strip_block(edit self, bytes: [u8], edit out: [u8]) -> Bool {
-  @prefetch(bytes, out)
-  block = block_at(bytes, @at)
-  next = block_at(bytes, @at + 1)
+inline fn Scan.strip_block(edit self, edit buffer: [u8]) -> Bool {
+  buffer.prefetch(@at + prefetch_distance)
+  block = block_at(buffer, @at)
+  next = block_at(buffer, @at + 1)
   introducers = mask_of(block, introducer)
   terminators = mask_of(block, terminator)
   parameters = ~(introducers | terminators | mask_of(block, '\n') | mask_of(block, '\r'))
@@ -107,7 +104,7 @@ inline fn Scan.strip_block(edit self, bytes: [u8], edit out: [u8]) -> Bool {
   @not_colours += not_colours.count_ones()
   @titles += titles.count_ones()
   @others += (not_colours & ~titles & ~mask_of(next, 'M')).count_ones()
-  @end = filters.append_selected_u8(block, ~dropped & before_obstacle, edit out, @end)
+  @end = filters.append_selected_u8(block, ~dropped & before_obstacle, edit buffer, @end)
 
   size = masks.first_set_bit(obstacles)
   if size < block_size {
@@ -121,27 +118,27 @@ inline fn Scan.strip_block(edit self, bytes: [u8], edit out: [u8]) -> Bool {
   true
 }
 
-// Strips text and whole sequences from the start of `bytes`, which is outside any sequence. It
-// stops before a blob, before damage, or near the end.
-inline fn strip_blocks(bytes: [u8], edit out: [u8]) -> Taken {
-  proved require out.size >= bytes.size
-  claim result.text_size <= result.size <= bytes.size
+// Strips text and whole sequences, starting at `from`, which is outside any sequence, and writes
+// the text at `to`. It stops before a blob, before damage, or near the end.
+inline fn strip_blocks(edit buffer: [u8], from: Size, to: Size) -> Taken {
+  proved require to + block_size <= from <= buffer.size
+  claim result.text_size <= result.size <= buffer.size - from
 
-  var scan = Scan {}
-  while scan.has_block(bytes) {
-    invariant scan.end <= scan.at <= bytes.size
+  var scan = Scan { at: from, end: to }
+  while scan.has_block(buffer) {
+    invariant to <= scan.end <= scan.at and from <= scan.at <= buffer.size
     invariant scan.sequences <= scan.at and scan.not_colours <= scan.at
     invariant scan.titles <= scan.at and scan.others <= scan.at
 
     sequences_before = scan.sequences
     start = scan.at
-    var is_usual = scan.at + stretch_size < bytes.size
+    var is_usual = scan.at + stretch_size < buffer.size
     if is_usual {
       for i in 0..stretch_size / block_size {
-        invariant scan.at == start + i * block_size and scan.end <= scan.at
+        invariant scan.at == start + i * block_size and to <= scan.end <= scan.at
         invariant scan.sequences <= scan.at and scan.not_colours <= scan.at
 
-        if not scan.strip_usual_block(bytes, edit out) {
+        if not scan.strip_usual_block(edit buffer) {
           is_usual = false
           break
         }
@@ -149,23 +146,24 @@ inline fn strip_blocks(bytes: [u8], edit out: [u8]) -> Taken {
     }
 
     if not is_usual {
-      if not scan.strip_block(bytes, edit out) { break }
+      if not scan.strip_block(edit buffer) { break }
     } else if scan.sequences == sequences_before and scan.open == 0 {
-      scan.copy_text(bytes, edit out)
+      scan.copy_text(edit buffer)
     }
   }
 
   cursors = scan.not_colours - scan.titles - scan.others
   colours = scan.sequences - scan.not_colours
-  var removed_by_class = [cursors, colours, scan.titles, 0, scan.others], size = scan.at
+  var removed_by_class = [cursors, colours, scan.titles, 0, scan.others], stop = scan.at
 
-  // Leave a sequence that hasn't ended to the state machine.
+  // Leave a sequence that hasn't ended to the state machine. It hasn't been overwritten, since the
+  // text is at least a block behind it.
   if scan.open != 0 {
-    size = bytes[..size].find_last(introducer) else panic("an open sequence has an introducer")
-    letter = bytes.get(size + 1) else panic("an open sequence has a class letter")
+    stop = buffer[..stop].find_last(introducer) else panic("an open sequence has an introducer")
+    letter = buffer.get(stop + 1) else panic("an open sequence has a class letter")
     removed_by_class[Int(machine.class_of(letter))] -= 1
   }
 
-  if scan.end > size { panic("stripping adds no bytes") }
-  Taken { size, text_size: scan.end, removed_by_class }
+  if scan.end - to > stop - from { panic("stripping adds no bytes") }
+  Taken { size: stop - from, text_size: scan.end - to, removed_by_class }
 }

@@ -1,6 +1,9 @@
 // The fast way to feed a Stripper. `feed`'s claim compares it with the bytewise loop.
 part of stripper
 
+// Text is written this far behind what's being read, since a block is always written whole.
+pub const margin = 2 * block_size
+
 const not_parameters = ascii_set("\x1b\x07\r\n")
 
 // Takes the text, parameters or payload that `bytes` starts with, and returns its size.
@@ -36,46 +39,48 @@ inline fn Stripper.add(edit self, taken: Taken) {
   }
 }
 
-// Reads the capture's next chunk, writes its text at the start of `out`, and returns the size of
-// that text. It may overwrite the rest of `out`. The text can be one byte longer than the chunk, if
-// an introducer was held back.
-pub simd fn Stripper.strip(edit self, chunk: [u8], edit out: [u8]) -> Size {
-  require out.size > chunk.size
-  claim result <= chunk.size + 1
+// Reads the capture's next chunk, which is `buffer[margin..]`. Writes its text at the start of the
+// buffer, and returns the size of that text. It may overwrite the rest.
+pub simd fn Stripper.strip(edit self, edit buffer: [u8]) -> Size {
+  require buffer.size >= margin
+
+  // The text can be one byte longer than the chunk, if an introducer was held back.
+  claim result <= buffer.size - margin + 1
 
   simd512.enable()
-  if @position + chunk.size > max_position { panic("no capture has 64 PiB") }
+  if buffer.size - margin > max_position - @position { panic("no capture has 64 PiB") }
 
-  var at: Size = 0, end: Size = 0
-  while at < chunk.size {
-    invariant at <= chunk.size and @position == old @position + at
-    invariant end + Int(@mode is :introduced) <= at + 1
+  var at: Size = margin, end: Size = 0
+  while at < buffer.size {
+    invariant margin <= at <= buffer.size and @position == old @position + at - margin
+    invariant end + Int(@mode is :introduced) <= at - margin + 1
 
-    if @mode is :text and at + block_size < chunk.size {
-      taken = strip_blocks(chunk[at..], edit out[end..])
+    if @mode is :text and at + block_size < buffer.size {
+      taken = strip_blocks(edit buffer, at, end)
       @add(taken)
       at += taken.size
       end += taken.text_size
     }
 
     // Take one run, however long, and give the byte after it to the state machine.
-    size = @skip_run(chunk[at..])
+    size = @skip_run(buffer[at..])
     if @mode is :text {
-      out[end..end + size].copy_from(chunk[at..at + size])
+      buffer.copy_items(at, end, size)
       end += size
     }
 
     at += size
-    if at == chunk.size { break }
+    if at == buffer.size { break }
 
-    kept = @advance(chunk[at])
+    byte = buffer[at]
+    kept = @advance(byte)
     if kept is :introducer_and_byte {
-      out[end] = introducer
+      buffer[end] = introducer
       end += 1
     }
 
     if kept is not :nothing {
-      out[end] = chunk[at]
+      buffer[end] = byte
       end += 1
     }
 

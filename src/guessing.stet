@@ -10,9 +10,12 @@ const sample_size = 256
 
 const boundaries = ascii_set("\x07\r\n")
 
-// What the bytes from `start` on come to, if `start` is outside any sequence. Their text is in the
-// output after `start + 1` bytes, which leaves room for the text before it.
-pub type Guess { start: Size, rest: Stripper, text_size: Size }
+// A chunk is stripped in two parts, and each needs a margin before it.
+pub const guess_margin = 2 * margin
+
+// The buffer holds a margin and the chunk's head, which hasn't been stripped, up to `head_end`.
+// After that comes the text of the rest, as it would be if the head ended outside any sequence.
+pub type Guess { head_end: Size, rest: Stripper, text_size: Size } where head_end >= margin
 
 inline fn looks_like_text(sample: [u8]) -> Bool {
   var has_odd_byte: u8 = 0
@@ -40,14 +43,17 @@ simd fn likely_boundary(chunk: [u8]) -> Size {
   chunk.size
 }
 
-// Does as much of `Stripper.strip` as it can without knowing what came before the chunk.
-pub fn Guess.new(chunk: [u8], edit out: [u8]) -> Guess {
-  require out.size >= chunk.size + 2
+// Strips as much as it can of the chunk `buffer[guess_margin..]`, not knowing what came before it.
+pub fn Guess.new(edit buffer: [u8]) -> Guess {
+  require buffer.size >= guess_margin
 
-  start = likely_boundary(chunk)
+  head_size = likely_boundary(buffer[guess_margin..])
+  buffer.copy_items(guess_margin, margin, head_size)
+
+  head_end = margin + head_size
   var rest = Stripper()
-  text_size = rest.strip(chunk[start..], edit out[start + 1..])
-  Guess { start, rest, text_size }
+  text_size = rest.strip(edit buffer[head_end..])
+  Guess { head_end, rest, text_size }
 }
 
 // Adds what `rest` has read, which follows on from here.
@@ -65,28 +71,26 @@ fn Stripper.append(edit self, rest: Stripper) {
   for class, count in rest.removed_by_class { @removed_by_class[class] += count }
 }
 
-// Reads the capture's next chunk, and returns where its text starts and ends in `out`. The guess
-// has to have been made with the same chunk and `out`.
-pub fn Stripper.finish(edit self, guess: Guess, chunk: [u8], edit out: [u8]) -> (Size, Size) {
-  require out.size >= chunk.size + 2
-  claim result.0 <= result.1 <= out.size
+// Reads the capture's next chunk from the buffer that the guess left, and returns where its text
+// starts and ends there. If the guess was wrong, this changes only the buffer, and returns none.
+// The chunk then has to be fetched again.
+pub fn Stripper.finish(edit self, guess: Guess, edit buffer: [u8]) -> (Size, Size)? {
+  claim if result is some((from, to)) { from <= to <= buffer.size }
 
-  start = guess.start
-  if start > chunk.size or start + guess.text_size > chunk.size + 1 {
-    panic("the guess was made with this chunk")
+  text_end = Size.of(guess.head_end + guess.text_size) else panic("a guess fits its buffer")
+  if text_end > buffer.size { panic("a guess fits its buffer") }
+
+  var after = self
+  head_text_size = after.strip(edit buffer[..guess.head_end])
+  if guess.rest.position > 0 {
+    if after.mode is not :text { return none }
+    after.append(guess.rest)
   }
 
-  head_size = @strip(chunk[..start], edit out[..start + 1])
-  text_size = if @mode is :text {
-    @append(guess.rest)
-    guess.text_size
-  } else {
-    @strip(chunk[start..], edit out[start + 1..])
-  }
-
-  from = start + 1 - head_size
-  out.copy_items(0, from, head_size)
-  (from, start + 1 + text_size)
+  self = after
+  text_start = guess.head_end - head_text_size
+  buffer.copy_items(0, text_start, head_text_size)
+  (text_start, text_end)
 }
 
 // This is `feed`, by way of a guess.
@@ -94,8 +98,11 @@ pub fn Stripper.feed_with_guess(edit self, chunk: [u8], edit out: List<u8>) {
   require @has_room(chunk, out)
   tested claim same as Stripper.feed_bytewise
 
-  var text = List<u8>.filled(chunk.size + 2, 0)
-  guess = Guess(chunk, edit text)
-  (from, to) = @finish(guess, chunk, edit text)
-  out.extend(text[from..to])
+  var buffer = List<u8>.filled(guess_margin, 0)
+  buffer.extend(chunk)
+  guess = Guess(edit buffer)
+  match @finish(guess, edit buffer) {
+    some((from, to)) => out.extend(buffer[from..to])
+    none => @feed(chunk, edit out)
+  }
 }

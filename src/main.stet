@@ -32,11 +32,12 @@ fn print_chunk(edit input: io.Reader, edit stripper: Stripper, edit text: List<u
   size = input.fill(1) catch e { fail Failure.read_failed(e) }
   if size == 0 { return false }
 
+  text.clear()
   chunk = input.buffered()
-  text.grow_to(chunk.size + 1, 0)
-  text_size = stripper.strip(chunk, edit text)
+  if not stripper.has_room(chunk, text) { panic("no capture has 64 PiB") }
+  stripper.feed(chunk, edit text)
   input.skip(size)
-  io.write_stdout(text[..text_size]) catch e { fail Failure.write_failed(e) }
+  io.write_stdout(text) catch e { fail Failure.write_failed(e) }
   true
 }
 

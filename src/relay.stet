@@ -1,8 +1,8 @@
-// Strips a capture on several cores. Each core reads a chunk and strips it on a guess. Then they
-// take turns, in the capture's order, to check their guesses and print the text.
+// Strips a capture on several cores. They read their chunks side by side, and take turns, in the
+// capture's order, to print the text.
 import cores
 import io
-import ./stripper { Guess, Stripper }
+import ./stripper { Guess, Stripper, guess_margin, margin }
 import ./tap { Tap }
 import ./turns { Turns }
 
@@ -19,38 +19,55 @@ fn Holder.get(self) -> Stripper { @stripper }
 
 fn Holder.set(edit self, stripper: Stripper) { @stripper = stripper }
 
-// Prints a chunk's text in its turn, and leaves that turn for the caller to end.
-fn print_in_turn(printing: Turns, number: u64, chunk: [u8], edit text: [u8]) {
-  require text.size >= chunk.size + 2
+fn print(text: [u8]) {
+  io.write_stdout(text) catch e { fail Failure.write_failed(e) }
+}
 
-  guess = Guess(chunk, edit text)
-  printing.wait_for(number)
+// Strips and prints the chunk `buffer[margin..]`. It has to be that chunk's turn.
+fn print_chunk(edit buffer: [u8]) {
+  require buffer.size >= margin
 
   var stripper = Baton.get()
-  (from, to) = stripper.finish(guess, chunk, edit text)
+  text_size = stripper.strip(edit buffer)
   Baton.set(stripper)
-  io.write_stdout(text[from..to]) catch e { fail Failure.write_failed(e) }
+  print(buffer[..text_size])
+}
+
+// Prints the text of a chunk whose turn it is, unless the guess was wrong.
+fn print_guess(guess: Guess, edit buffer: [u8]) -> Bool {
+  var stripper = Baton.get()
+  (from, to) = stripper.finish(guess, edit buffer) else return false
+  Baton.set(stripper)
+  print(buffer[from..to])
+  true
 }
 
 // One core's share of `print_file`. A read that fails is reported in its turn, after the text
 // before it.
 fn work_on_file(file: io.File, size: Size, chunk_size: ChunkSize, printing: Turns) {
-  var buffer = List<u8>.filled(chunk_size, 0), text = List<u8>.filled(chunk_size + 2, 0)
+  var buffer = List<u8>.filled(guess_margin + chunk_size, 0)
   loop {
     number = printing.take_number()
     if number >= u64(size.ceil_div(chunk_size)) { return }
 
     at = Int(number) * chunk_size
     wanted = min(chunk_size, size - at)
-    count = file.read_at(at, edit buffer[..wanted]) catch e {
+    edit space = buffer[..guess_margin + wanted]
+    count = file.read_at(at, edit space[guess_margin..]) catch e {
       printing.wait_for(number)
       fail Failure.read_failed(e)
     }
 
-    print_in_turn(printing, number, buffer[..count], edit text)
+    guess: Guess? = if count == wanted { Guess(edit space) } else { none }
+    printing.wait_for(number)
+    if not (guess is some(made) and print_guess(made, edit space)) {
+      recount = file.read_at(at, edit space[guess_margin..]) catch e { fail Failure.read_failed(e) }
+      print_chunk(edit space[guess_margin - margin..guess_margin + recount])
 
-    // The file has become shorter, which is a failure for an `io.Reader` too.
-    if count < wanted { fail Failure.read_failed(file.error(:busy)) }
+      // The file has become shorter, which is a failure for an `io.Reader` too.
+      if recount < wanted { fail Failure.read_failed(file.error(:busy)) }
+    }
+
     printing.end_turn()
   }
 }
@@ -69,17 +86,19 @@ pub fn print_file(file: io.File, size: Size, chunk_size: ChunkSize, core_count: 
   }
 }
 
-// One core's share of `print_rest_of_stdin`. Cores take turns to read as well as to print.
+// One core's share of `print_rest_of_stdin`. Cores take turns to read as well as to print. A pipe
+// can't be read again after a wrong guess, so a chunk is stripped in its turn.
 fn work_on_stdin(reading: Turns, printing: Turns) {
   opened = Tap.open()
-  var chunk = List<u8>(), text = List<u8>()
-  chunk.reserve_exact(tap.capacity)
+  var buffer = List<u8>.filled(margin, 0)
+  buffer.reserve_exact(tap.capacity)
   loop {
+    buffer.truncate(margin)
     number = reading.take_number()
     reading.wait_for(number)
     if opened is some(own_tap) and own_tap.set_aside() is some(size) {
       reading.end_turn()
-      own_tap.collect(size, edit chunk)
+      own_tap.collect(size, edit buffer)
     } else {
       next = io.read_stdin_chunk() catch e {
         printing.wait_for(number)
@@ -88,10 +107,11 @@ fn work_on_stdin(reading: Turns, printing: Turns) {
 
       chunk = next else return reading.close()
       reading.end_turn()
+      buffer.extend(chunk)
     }
 
-    text.grow_to(chunk.size + 2, 0)
-    print_in_turn(printing, number, chunk, edit text)
+    printing.wait_for(number)
+    print_chunk(edit buffer)
     printing.end_turn()
   }
 }

@@ -50,7 +50,7 @@ pub fn Stripper.cut_off_at(self) -> Size? {
 
 // No count is above the position, and the text is at most the chunk and an introducer that was held
 // back. So this rules out every overflow.
-fn Stripper.has_room(self, chunk: [u8], out: [u8]) -> Bool {
+pub fn Stripper.has_room(self, chunk: [u8], out: [u8]) -> Bool {
   @position + chunk.size <= max_position and out.size + chunk.size < max_list_size
 }
 
@@ -102,12 +102,13 @@ pub fn Stripper.feed_bytewise(edit self, chunk: [u8], edit out: List<u8>) {
   }
 }
 
-// Reads the capture's next chunk, and adds its text to `out`. This is `strip` for a list.
+// Reads the capture's next chunk, and adds its text to `out`. This is `strip`, on a copy.
 pub fn Stripper.feed(edit self, chunk: [u8], edit out: List<u8>) {
   require @has_room(chunk, out)
   tested claim same as Stripper.feed_bytewise
 
   start = out.size
-  out.grow_by(chunk.size + 1, 0)
-  out.truncate(start + @strip(chunk, edit out[start..]))
+  out.grow_by(margin, 0)
+  out.extend(chunk)
+  out.truncate(start + @strip(edit out[start..]))
 }

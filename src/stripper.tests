@@ -130,8 +130,8 @@ test "it matches the model on sessions" (seed: u32, chunk_sizes: List<u8>) {
 
 test "blocks are stripped up to a blob, without the state machine's help" {
   input = capture("{"<M1;2><C31>ab\r\n<Tt>><[<z>".repeat(20)}<B0:{"a".repeat(block_size)}")
-  var out = List<u8>.filled(input.size, 0)
-  expect strip_blocks(input, edit out)
+  var buffer = List<u8>.filled(margin, 0) + input
+  expect strip_blocks(edit buffer, margin, 0)
     == Taken { size: 500, text_size: 140, removed_by_class: [20, 20, 20, 0, 20] }
 }
 

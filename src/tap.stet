@@ -30,12 +30,15 @@ pub fn Tap.set_aside(self) -> Size? {
   }
 }
 
-// Replaces `chunk` with the `size` bytes that were set aside.
-pub fn Tap.collect(self, size: Size, edit chunk: List<u8>) {
-  chunk.clear()
-  while chunk.size < size {
-    if Net.read_some(@read_end, edit chunk, size) is not :ok(1..) {
-      panic("only this Tap uses its private pipe")
+// Adds the `size` bytes that were set aside to `buffer`.
+pub fn Tap.collect(self, size: Size, edit buffer: List<u8>) {
+  claim buffer.size >= old buffer.size
+
+  var left: Int = size
+  while left > 0 {
+    match Net.read_some(@read_end, edit buffer, left) {
+      :ok(count) if count > 0 => left -= count
+      else => panic("only this Tap uses its private pipe")
     }
   }
 }
