@@ -42,33 +42,61 @@ fn print_guess(guess: Guess, edit buffer: [u8]) -> Bool {
   true
 }
 
-// One core's share of `print_file`. A read that fails is reported in its turn, after the text
-// before it.
+// A buffer for one chunk of a file at a time. `number` is none if there's nothing to print.
+type Slot { buffer: List<u8>, number: u64? = none, at: Size = 0, guess: Guess? = none }
+  where buffer.size >= guess_margin
+
+fn Slot.new(chunk_size: ChunkSize) -> Slot {
+  Slot { buffer: List<u8>.filled(guess_margin + chunk_size, 0) }
+}
+
+// Returns how many of the chunk's bytes the file still has.
+fn Slot.fetch(edit self, file: io.File) -> Size {
+  file.read_at(@at, edit @buffer[guess_margin..]) catch e { fail Failure.read_failed(e) }
+}
+
+// Waits for the chunk's turn, if there's a chunk, and prints its text.
+fn Slot.print(edit self, file: io.File, printing: Turns) {
+  number = @number.take() else return
+  printing.wait_for(number)
+  if not (@guess.take() is some(guess) and print_guess(guess, edit @buffer)) {
+    end = guess_margin + @fetch(file)
+    print_chunk(edit @buffer[guess_margin - margin..end])
+
+    // The file has become shorter, which is a failure for an `io.Reader` too.
+    if end < @buffer.size { fail Failure.read_failed(file.error(:busy)) }
+  }
+
+  printing.end_turn()
+}
+
+fn Slot.print_if_due(edit self, file: io.File, printing: Turns) {
+  if @number is some(number) and printing.has_come(number) { @print(file, printing) }
+}
+
+// One core's share of `print_file`. It has two slots, so that it can start on another chunk if the
+// turn of the last one is slow to come.
 fn work_on_file(file: io.File, size: Size, chunk_size: ChunkSize, printing: Turns) {
-  var buffer = List<u8>.filled(guess_margin + chunk_size, 0)
+  var older = Slot(chunk_size), newer = Slot(chunk_size)
   loop {
     number = printing.take_number()
-    if number >= u64(size.ceil_div(chunk_size)) { return }
+    if number >= u64(size.ceil_div(chunk_size)) { return older.print(file, printing) }
 
-    at = Int(number) * chunk_size
-    wanted = min(chunk_size, size - at)
-    edit space = buffer[..guess_margin + wanted]
-    count = file.read_at(at, edit space[guess_margin..]) catch e {
+    newer.number = number
+    newer.at = Int(number) * chunk_size
+    newer.buffer.truncate(guess_margin + size - newer.at)
+    count = newer.fetch(file) catch failure {
+      // Report it after the text before it.
+      older.print(file, printing)
       printing.wait_for(number)
-      fail Failure.read_failed(e)
+      fail failure
     }
 
-    guess: Guess? = if count == wanted { Guess(edit space) } else { none }
-    printing.wait_for(number)
-    if not (guess is some(made) and print_guess(made, edit space)) {
-      recount = file.read_at(at, edit space[guess_margin..]) catch e { fail Failure.read_failed(e) }
-      print_chunk(edit space[guess_margin - margin..guess_margin + recount])
-
-      // The file has become shorter, which is a failure for an `io.Reader` too.
-      if recount < wanted { fail Failure.read_failed(file.error(:busy)) }
-    }
-
-    printing.end_turn()
+    older.print_if_due(file, printing)
+    if guess_margin + count == newer.buffer.size { newer.guess = Guess(edit newer.buffer) }
+    older.print(file, printing)
+    newer.print_if_due(file, printing)
+    swap(edit older, edit newer)
   }
 }
 

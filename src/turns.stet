@@ -30,6 +30,8 @@ pub fn Turns.new() -> Turns {
 // Numbers count up from 0.
 pub fn Turns.take_number(self) -> u64 { @words.add(numbers_taken, 1) }
 
+pub fn Turns.has_come(self, number: u64) -> Bool { @words.get(turns_ended) == number }
+
 // Returns once the turns of all smaller numbers have ended.
 pub fn Turns.wait_for(self, number: u64) {
   var looks = 0
@@ -45,7 +47,7 @@ pub fn Turns.wait_for(self, number: u64) {
     _ = @words.add(sleepers, u64.wrap(-1))
   }
 
-  if @words.get(turns_ended) != number { fail NoTurn {} }
+  if not @has_come(number) { fail NoTurn {} }
 }
 
 fn Turns.wake_sleepers(self) {
