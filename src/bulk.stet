@@ -4,6 +4,10 @@ part of stripper
 // Text is written this far behind what's being read, since a block is always written whole.
 pub const margin = 2 * block_size
 
+// Where blobs or damage are closer together than `short_run`, single steps are quicker than blocks.
+const short_run = 16
+const crowded_stretch = 128
+
 const not_parameters = ascii_set("\x1b\x07\r\n")
 
 // Takes the text, parameters or payload that `bytes` starts with, and returns its size.
@@ -39,6 +43,15 @@ inline fn Stripper.add(edit self, taken: Taken) {
   }
 }
 
+// True if the state machine should have the next byte too, since no long run can start there.
+inline fn Stripper.is_quicker_bytewise(self, is_crowded: Bool) -> Bool {
+  match @mode {
+    :introduced | :blob | :length(_) => true
+    :text | :parameters(_) => is_crowded
+    :payload(remaining) => remaining < short_run
+  }
+}
+
 // Reads the capture's next chunk, which is `buffer[margin..]`. Writes its text at the start of the
 // buffer, and returns the size of that text. It may overwrite the rest.
 pub simd fn Stripper.strip(edit self, edit buffer: [u8]) -> Size {
@@ -55,14 +68,16 @@ pub simd fn Stripper.strip(edit self, edit buffer: [u8]) -> Size {
     invariant margin <= at <= buffer.size and @position == old @position + at - margin
     invariant end + Int(@mode is :introduced) <= at - margin + 1
 
+    var crowded_until = at
     if @mode is :text and at + block_size < buffer.size {
       taken = strip_blocks(edit buffer, at, end)
       @add(taken)
       at += taken.size
       end += taken.text_size
+      if taken.size < short_run { crowded_until = at + crowded_stretch }
     }
 
-    // Take one run, however long, and give the byte after it to the state machine.
+    // Take one run, however long, and give the bytes after it to the state machine.
     size = @skip_run(buffer[at..])
     if @mode is :text {
       buffer.copy_items(at, end, size)
@@ -70,21 +85,25 @@ pub simd fn Stripper.strip(edit self, edit buffer: [u8]) -> Size {
     }
 
     at += size
-    if at == buffer.size { break }
+    while at < buffer.size {
+      invariant margin <= at <= buffer.size and @position == old @position + at - margin
+      invariant end + Int(@mode is :introduced) <= at - margin + 1
 
-    byte = buffer[at]
-    kept = @advance(byte)
-    if kept is :introducer_and_byte {
-      buffer[end] = introducer
-      end += 1
+      byte = buffer[at]
+      at += 1
+      kept = @advance(byte)
+      if kept is :introducer_and_byte {
+        buffer[end] = introducer
+        end += 1
+      }
+
+      if kept is not :nothing {
+        buffer[end] = byte
+        end += 1
+      }
+
+      if not @is_quicker_bytewise(at < crowded_until) { break }
     }
-
-    if kept is not :nothing {
-      buffer[end] = byte
-      end += 1
-    }
-
-    at += 1
   }
 
   end

@@ -44,10 +44,11 @@ simd fn likely_boundary(chunk: [u8]) -> Size {
 }
 
 // Strips as much as it can of the chunk `buffer[guess_margin..]`, not knowing what came before it.
-pub fn Guess.new(edit buffer: [u8]) -> Guess {
-  require buffer.size >= guess_margin
+// `known_payload` is how many of its first bytes the caller expects to be in a payload.
+pub fn Guess.new(edit buffer: [u8], known_payload: Size = 0) -> Guess {
+  require buffer.size >= guess_margin + known_payload
 
-  head_size = likely_boundary(buffer[guess_margin..])
+  head_size = known_payload + likely_boundary(buffer[guess_margin + known_payload..])
   buffer.copy_items(guess_margin, margin, head_size)
 
   head_end = margin + head_size

@@ -10,6 +10,8 @@ pub type Failure = read_failed(io.Error) | write_failed(io.Error)
 
 pub type ChunkSize = Int where 1 <= it <= 1 << 30
 
+type Offset = Int where 0 <= it <= 1 << 62
+
 // Holds the Stripper that has read all that's been printed. Only the core whose turn it is uses it.
 locked port Baton = Holder { get, set }
 
@@ -43,8 +45,13 @@ fn print_guess(guess: Guess, edit buffer: [u8]) -> Bool {
 }
 
 // A buffer for one chunk of a file at a time. `number` is none if there's nothing to print.
-type Slot { buffer: List<u8>, number: u64? = none, at: Size = 0, guess: Guess? = none }
-  where buffer.size >= guess_margin
+type Slot {
+  buffer: List<u8>,
+  number: u64? = none,
+  at: Size = 0,
+  guess: Guess? = none,
+  payload_end: Offset = 0,  // the end of the latest payload that misled a guess
+} where buffer.size >= guess_margin
 
 fn Slot.new(chunk_size: ChunkSize) -> Slot {
   Slot { buffer: List<u8>.filled(guess_margin + chunk_size, 0) }
@@ -65,6 +72,9 @@ fn Slot.print(edit self, file: io.File, printing: Turns) {
 
     // The file has become shorter, which is a failure for an `io.Reader` too.
     if end < @buffer.size { fail Failure.read_failed(file.error(:busy)) }
+
+    stripper = Baton.get()
+    if stripper.mode is :payload(remaining) { @payload_end = stripper.position + remaining }
   }
 
   printing.end_turn()
@@ -93,7 +103,10 @@ fn work_on_file(file: io.File, size: Size, chunk_size: ChunkSize, printing: Turn
     }
 
     older.print_if_due(file, printing)
-    if guess_margin + count == newer.buffer.size { newer.guess = Guess(edit newer.buffer) }
+    if guess_margin + count == newer.buffer.size {
+      newer.guess = Guess(edit newer.buffer, (newer.payload_end - newer.at).clamp(0, count))
+    }
+
     older.print(file, printing)
     newer.print_if_due(file, printing)
     swap(edit older, edit newer)

@@ -17,6 +17,13 @@ test "cores print a file's text in order, however they're scheduled" (seed: u32,
   model.expect_outcome(capture, stripper, Stdout.out)
 }
 
+test "a long payload that looks like text is only guessed wrong once in each slot" {
+  capture = concat(["a\x1bB30000:", "some text\n".repeat(3000), "b\x1bC1\x07c"])
+  _ = print_file(file_of(capture), capture.size, 1000, 1)
+  expect Stdout.out == "abc"
+  expect Disk.read_at_yielding.calls.size <= capture.size.ceil_div(1000) + 2
+}
+
 test "what's added to a file while it's read is left out" {
   _ = print_file(file_of("one two three"), 7, 2, 3)
   expect Stdout.out == "one two"
