@@ -42,6 +42,8 @@ inline fn Scan.has_block(self, buffer: [u8]) -> Bool { @at + block_size < buffer
 
 // Copies blocks until one has an introducer.
 inline fn Scan.copy_text(edit self, edit buffer: [u8]) {
+  proved require @end <= @at <= buffer.size
+
   while @has_block(buffer) {
     invariant old @end <= @end <= @at and old @at <= @at <= buffer.size
 
