@@ -43,9 +43,11 @@ test "a file that has become shorter fails, after the text that it still has" {
 
 test "a read that fails leaves just the text before it" {
   file = file_of("abcdefghij")
+  good_reads = each(0..8)
+  for _ in 0..good_reads { Disk.read_at_yielding.answer_next(:ok(1)) }
   Disk.read_at_yielding.answer_next(:failed(:other))
-  expect print_file(file, 10, 1, 3) fails :read_failed(_)
-  expect Stdout.out == ""
+  simulate(only: [], () => { expect print_file(file, 10, 1, 3) fails :read_failed(_) })
+  expect Stdout.out.size == Disk.read_at_yielding.calls[good_reads].args.at
 }
 
 test "a write that fails stops every core" {
