@@ -26,3 +26,4 @@
 - A blob's length is trusted. If it's too large, the text after the payload is dropped with it, and
   that's only reported if the capture ends first.
 - Text is written as it's read, so a read that fails leaves the text before it in the output.
+- A file is read up to the size that it had at the start. If it becomes shorter, that's a failed read.

@@ -1,6 +1,6 @@
 # seqstrip
 Strips control sequences from a captured terminal log, and prints the text that's left. It handles
-each chunk as it arrives, so a capture of any size takes about 1 MB of memory.
+each chunk as it arrives, so a capture of any size takes only a few MB of memory.
 
     stet build -o tmp/seqstrip
     printf '\033Tbuild\007$ make \033C32\007ok\033B3:abc\n' | tmp/seqstrip --counts
@@ -40,37 +40,60 @@ parameters. It's dropped up to that byte. A sequence that's broken, or cut off b
 capture, is always reported on standard error, with its offset in bytes from 0.
 
 ## What's proved
-- Copying in bulk gives the same text, counts and offsets as the one-byte-at-a-time state machine
-  (src/machine.stet), for every chunk.
-- If the capture doesn't change while it's read, and no read or write fails, the command prints
-  exactly the machine's text for the whole capture, wherever its reads are split. The counts and
-  offsets that it has gathered don't depend on the splits either.
+The proofs are about the one-byte-at-a-time state machine (src/machine.stet). That the command's
+fast code agrees with it is only tested.
+- Running the machine over a capture in chunks gives the same text, counts and offsets wherever the
+  chunks are split.
 - Of the machine (src/guarantees.stet):
   - Bytes outside any sequence are kept, unaltered and in order.
   - A whole sequence or blob adds no text, and is counted once, under its class.
   - One that's cut off at any point adds no text and isn't counted, and its offset is known.
   - A line break is kept unless it's in a payload.
   - No sequence, or start of one, is left in the text.
+- In the fast code too, no index is out of range, and the command changes no file but its output.
 
 ## What's only tested
+- Copying in bulk gives the same text, counts and offsets as the machine, and so does stripping a
+  chunk ahead of its turn. These are the two `tested` claims.
+- The command prints the whole capture's text, in order, however its reads are split and its cores
+  are scheduled. A read that fails leaves just the text before it.
 - The options, the exit codes, and printing the counts and the reports of damage.
 - Just which bytes of a broken sequence are dropped, and that it's reported. Tests compare these,
   and all the rest, with a separate parser (src/model.tests).
 - A capture of more than 4 GiB, through the built program (test/large.sh).
 
-It's checked at run time that a capture is at most 64 PiB.
+It's checked at run time that a capture is at most 64 PiB, and that the fast code's sizes and counts
+are possible ones.
 
 ## Speed
+    stet build bench/record.stet -o tmp/record && tmp/record 8000 > tmp/capture
+
+That makes up 8 GB of logs, build output, screen redraws and blobs. These times are for stripping it
+with `--counts` and discarding the text, on four cores with AVX-512.
+
+| Input | Time | Memory |
+|-|-:|-:|
+| A cached file | 0.5 s | 4.5 MB |
+| The same with only AVX2 | 0.8 s | |
+| The same on one core | 1.9 s | |
+| A pipe from `cat`, which is the slower side | 3.8 s | 2.4 MB |
+| A pipe whose writer uses `splice` | 1.2 s | 2.4 MB |
+
+A file of 4 MiB or more is stripped on up to eight cores, which take about 0.5 MB each. Other
+standard input gets up to two after its first 4 MiB. `STET_CORES=1` keeps it to one, which can be
+faster if every core is already busy.
+
     stet build bench/main.stet -o tmp/bench && tmp/bench
 
-That times both loops on 64 MiB captures in memory. These figures are for one core with AVX2. The
-command itself stripped a cached 4 GB file, with a sequence every 40 bytes, in 3 seconds.
+That times the two loops on one core, with 64 MiB captures in memory. The bulk figures include
+copying each chunk into its buffer, as a read would.
 
 | Capture | Bytewise | Bulk |
 |-|-:|-:|
-| Plain text | 0.5 GB/s | 14 GB/s |
-| A title every 200 bytes of text | 0.5 GB/s | 3.5 GB/s |
-| A colour every 20 bytes of text | 0.4 GB/s | 2.2 GB/s |
-| A cursor move every 2 bytes of text | 0.3 GB/s | 1.2 GB/s |
-| Mostly blobs | 0.5 GB/s | 31 GB/s |
-| Only `ESC [`, over and over | 0.5 GB/s | 0.7 GB/s |
+| The sessions above | 0.4 GB/s | 7.6 GB/s |
+| Plain text | 0.7 GB/s | 8.9 GB/s |
+| A title every 200 bytes of text | 0.6 GB/s | 4.6 GB/s |
+| A colour every 20 bytes of text | 0.4 GB/s | 7.1 GB/s |
+| A cursor move every 2 bytes of text | 0.3 GB/s | 6.7 GB/s |
+| Mostly blobs | 0.6 GB/s | 10 GB/s |
+| Only `ESC [`, over and over | 0.4 GB/s | 4.7 GB/s |
