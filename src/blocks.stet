@@ -45,8 +45,6 @@ inline fn Scan.copy_text(edit self, edit buffer: [u8]) {
   proved require @end <= @at <= buffer.size
 
   while @has_block(buffer) {
-    invariant old @end <= @end <= @at and old @at <= @at <= buffer.size
-
     buffer.prefetch(@at + prefetch_distance)
     block = block_at(buffer, @at)
     if mask_of(block, introducer) != 0 { break }

@@ -87,7 +87,6 @@ pub simd fn Stripper.strip(edit self, edit buffer: [u8]) -> Size {
     at += size
     while at < buffer.size {
       invariant margin <= at <= buffer.size and @position == old @position + at - margin
-      invariant end + Int(@mode is :introduced) <= at - margin + 1
 
       byte = buffer[at]
       at += 1

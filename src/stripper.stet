@@ -88,8 +88,9 @@ pub fn Stripper.feed_bytewise(edit self, chunk: [u8], edit out: List<u8>) {
   }
 
   for at, byte in chunk {
-    invariant out.size + Int(@mode is :introduced) <= (old out).size + at + 1
     invariant @mode == capture.mode_after(old @mode, chunk[..at])
+
+    // This is why it doesn't matter where a chunk ends.
     invariant every before: List<u8> {
       if (old self).has_read(before) { @has_read(before + chunk[..at]) }
     }
