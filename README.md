@@ -76,8 +76,8 @@ with `--counts` and discarding the text, on four cores with AVX-512.
 | A cached file | 0.5 s | 4.5 MB |
 | The same with only AVX2 | 0.8 s | |
 | The same on one core | 1.9 s | |
-| A pipe from `cat`, which is the slower side | 3.8 s | 2.4 MB |
-| A pipe whose writer uses `splice` | 1.2 s | 2.4 MB |
+| A pipe from `cat`, where the pipe itself is the limit | 4.4 s | 2.5 MB |
+| A pipe whose writer uses `splice` | 1.6 s | 2.5 MB |
 
 A file of 4 MiB or more is stripped on up to eight cores, which take about 0.5 MB each. Other
 standard input gets up to two after its first 4 MiB. `STET_CORES=1` keeps it to one, which can be

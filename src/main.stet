@@ -14,6 +14,7 @@ import ./stripper { Stripper }
 const large_size = 4 << 20
 
 const file_chunk_size = 256 << 10
+const pipe_chunk_size = 128 << 10
 
 // More would mostly wait for their turns.
 const max_file_cores = 8
@@ -63,7 +64,7 @@ fn print_stdin() -> Stripper {
   }
 
   // One core is left for the pipe's writer.
-  relay.print_rest_of_stdin(stripper, (cores.count() - 1).clamp(1, max_pipe_cores))
+  relay.print_rest_of_stdin(stripper, pipe_chunk_size, (cores.count() - 1).clamp(1, max_pipe_cores))
 }
 
 // Returns none for standard input, unless that's redirected from a file.

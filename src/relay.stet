@@ -2,8 +2,8 @@
 // capture's order, to print the text.
 import cores
 import io
+import system { FsError }
 import ./stripper { Guess, Stripper, guess_margin, margin }
-import ./tap { Tap }
 import ./turns { Turns }
 
 pub type Failure = read_failed(io.Error) | write_failed(io.Error)
@@ -11,6 +11,9 @@ pub type Failure = read_failed(io.Error) | write_failed(io.Error)
 pub type ChunkSize = Int where 1 <= it <= 1 << 30
 
 type Offset = Int where 0 <= it <= 1 << 62
+
+locked port Reading = Turns
+locked port Printing = Turns
 
 // Holds the Stripper that has read all that's been printed. Only the core whose turn it is uses it.
 locked port Baton = Holder { get, set }
@@ -47,7 +50,7 @@ fn print_guess(guess: Guess, edit buffer: [u8]) -> Bool {
 // A buffer for one chunk of a file at a time. `number` is none if there's nothing to print.
 type Slot {
   buffer: List<u8>,
-  number: u64? = none,
+  number: Size? = none,
   at: Size = 0,
   guess: Guess? = none,
   payload_end: Offset = 0,  // the end of the latest payload that misled a guess
@@ -63,9 +66,9 @@ fn Slot.fetch(edit self, file: io.File) -> Size {
 }
 
 // Waits for the chunk's turn, if there's a chunk, and prints its text.
-fn Slot.print(edit self, file: io.File, printing: Turns) {
+fn Slot.print(edit self, file: io.File) {
   number = @number.take() else return
-  printing.wait_for(number)
+  turns.wait_for(Printing, number)
   if not (@guess.take() is some(guess) and print_guess(guess, edit @buffer)) {
     end = guess_margin + @fetch(file)
     print_chunk(edit @buffer[guess_margin - margin..end])
@@ -77,38 +80,38 @@ fn Slot.print(edit self, file: io.File, printing: Turns) {
     if stripper.mode is :payload(remaining) { @payload_end = stripper.position + remaining }
   }
 
-  printing.end_turn()
+  Printing.end_turn()
 }
 
-fn Slot.print_if_due(edit self, file: io.File, printing: Turns) {
-  if @number is some(number) and printing.has_come(number) { @print(file, printing) }
+fn Slot.print_if_due(edit self, file: io.File) {
+  if @number is some(number) and Printing.has_come(number) { @print(file) }
 }
 
 // One core's share of `print_file`. It has two slots, so that it can start on another chunk if the
 // turn of the last one is slow to come.
-fn work_on_file(file: io.File, size: Size, chunk_size: ChunkSize, printing: Turns) {
+fn work_on_file(file: io.File, size: Size, chunk_size: ChunkSize) {
   var older = Slot(chunk_size), newer = Slot(chunk_size)
   loop {
-    number = printing.take_number()
-    if number >= u64(size.ceil_div(chunk_size)) { return older.print(file, printing) }
+    number = Printing.take_number()
+    if number >= size.ceil_div(chunk_size) { return older.print(file) }
 
     newer.number = number
-    newer.at = Int(number) * chunk_size
+    newer.at = number * chunk_size
     newer.buffer.truncate(guess_margin + size - newer.at)
     count = newer.fetch(file) catch failure {
       // Report it after the text before it.
-      older.print(file, printing)
-      printing.wait_for(number)
+      older.print(file)
+      turns.wait_for(Printing, number)
       fail failure
     }
 
-    older.print_if_due(file, printing)
+    older.print_if_due(file)
     if guess_margin + count == newer.buffer.size {
       newer.guess = Guess(edit newer.buffer, (newer.payload_end - newer.at).clamp(0, count))
     }
 
-    older.print(file, printing)
-    newer.print_if_due(file, printing)
+    older.print(file)
+    newer.print_if_due(file)
     swap(edit older, edit newer)
   }
 }
@@ -117,55 +120,57 @@ fn work_on_file(file: io.File, size: Size, chunk_size: ChunkSize, printing: Turn
 pub fn print_file(file: io.File, size: Size, chunk_size: ChunkSize, core_count: Int) -> Stripper {
   require core_count <= 256
 
-  printing = Turns()
-  with Baton = Holder { stripper: Stripper() } {
+  with Printing = Turns(), Baton = Holder { stripper: Stripper() } {
     cores.each(core_count, _ => {
-      work_on_file(file, size, chunk_size, printing) catch turns.NoTurn(_) {}
+      work_on_file(file, size, chunk_size) catch turns.NoTurn(_) {}
     })
 
     Baton.get()
   }
 }
 
+// Reads what has arrived, and returns its size, which is 0 only at the end of the input.
+fn read_stdin(edit into: [u8]) -> Size {
+  require into.size > 0
+  claim if succeeds { result <= into.size }
+
+  match Stdin.read_into(edit into) {
+    :ok(size) => size
+    :closed => 0
+    :failed(reason) => fail reason
+    :canceled => fail FsError.canceled
+    :timed_out | :malformed => fail FsError.other
+  }
+}
+
 // One core's share of `print_rest_of_stdin`. Cores take turns to read as well as to print. A pipe
 // can't be read again after a wrong guess, so a chunk is stripped in its turn.
-fn work_on_stdin(reading: Turns, printing: Turns) {
-  opened = Tap.open()
-  var buffer = List<u8>.filled(margin, 0)
-  buffer.reserve_exact(tap.capacity)
+fn work_on_stdin(chunk_size: ChunkSize) {
+  var buffer = List<u8>.filled(margin + chunk_size, 0)
   loop {
-    buffer.truncate(margin)
-    number = reading.take_number()
-    reading.wait_for(number)
-    if opened is some(own_tap) and own_tap.set_aside() is some(size) {
-      reading.end_turn()
-      own_tap.collect(size, edit buffer)
-    } else {
-      next = io.read_stdin_chunk() catch e {
-        printing.wait_for(number)
-        fail Failure.read_failed(e)
-      }
-
-      chunk = next else return reading.close()
-      reading.end_turn()
-      buffer.extend(chunk)
+    number = Reading.take_number()
+    turns.wait_for(Reading, number)
+    size = read_stdin(edit buffer[margin..]) catch reason {
+      turns.wait_for(Printing, number)
+      fail Failure.read_failed(io.Error { path: "standard input", reason })
     }
 
-    printing.wait_for(number)
-    print_chunk(edit buffer)
-    printing.end_turn()
+    if size == 0 { return Reading.close() }
+    Reading.end_turn()
+
+    turns.wait_for(Printing, number)
+    print_chunk(edit buffer[..margin + size])
+    Printing.end_turn()
   }
 }
 
 // Prints the text of what's left of standard input, as it arrives. `stripper` has read its start.
-pub fn print_rest_of_stdin(stripper: Stripper, core_count: Int) -> Stripper {
+pub fn print_rest_of_stdin(stripper: Stripper, chunk_size: ChunkSize, core_count: Int) -> Stripper {
   require core_count <= 256
 
-  reading = Turns()
-  printing = Turns()
-  with Baton = Holder { stripper } {
+  with Reading = Turns(), Printing = Turns(), Baton = Holder { stripper } {
     cores.each(core_count, _ => {
-      work_on_stdin(reading, printing) catch turns.NoTurn(_) {}
+      work_on_stdin(chunk_size) catch turns.NoTurn(_) {}
     })
 
     Baton.get()

@@ -1,9 +1,7 @@
-import shared_memory { FakeWords }
 import system { FakeDisk, FakeStdin, FakeStdout }
 import ./model
 
 with Fs, Disk, FileInfo, FileControl = FakeDisk.new(), Stdout, Console = FakeStdout.new()
-with SharedWords = FakeWords.new()
 
 fn file_of(capture: [u8]) -> io.File {
   Fs.files["capture"] = copy capture
@@ -57,11 +55,6 @@ test "a write that fails stops every core" {
   expect Stdout.write_unbuffered.calls.size == 1
 }
 
-// With no private pipe, the cores read in the ordinary way. The scripts in test/ use real pipes.
-fn refuse_pipes() {
-  for _ in 0..3 { Exec.pipe.answer_next(:failed(:too_many)) }
-}
-
 test "cores print the rest of standard input, however it's split" (seed: u32, start: u8)
     with Stdin = FakeStdin.new([]) {
   capture = model.session(seed, 3000)
@@ -69,18 +62,16 @@ test "cores print the rest of standard input, however it's split" (seed: u32, st
   stripper.feed(capture[..start], edit text)
   for i, piece in capture[start..].chunks(700) { Stdin.after(1ms * i, piece) }
 
-  refuse_pipes()
-  finished = simulate(only: [], () => print_rest_of_stdin(stripper, 3))
+  finished = simulate(only: [], () => print_rest_of_stdin(stripper, 500, 3))
   model.expect_outcome(capture, finished, text + Stdout.out)
 }
 
 test "standard input that fails leaves the text before it" with Stdin = FakeStdin.new("lost") {
-  refuse_pipes()
-  Stdin.read.answer_next(:ok(copy "kept".bytes))
-  Stdin.read.answer_next(:failed(:other))
+  Stdin.read_into.answer_next(:ok(4))
+  Stdin.read_into.answer_next(:failed(:other))
   simulate(only: [], () => {
-    expect print_rest_of_stdin(Stripper(), 3) fails :read_failed(_)
+    expect print_rest_of_stdin(Stripper(), 4, 3) fails :read_failed(_)
   })
 
-  expect Stdout.out == "kept"
+  expect Stdout.out == [0, 0, 0, 0]  // An answer that a test gives leaves the buffer as it was.
 }
