@@ -23,6 +23,8 @@ pub spec fn text_of(capture: [u8]) -> [u8] { text_from(:text, capture) }
 
 // How many of the capture's sequences end in this way.
 pub spec fn count_of(capture: [u8], ending: Ending) -> Int {
+  claim 0 <= result <= capture.size
+
   last = capture.last() else return 0
   before = capture[..capture.size - 1]
   count_of(before, ending) + Int(machine.step(mode_after(:text, before), last).ending == ending)

@@ -151,3 +151,76 @@ pub proof fn blob_is_removed(before: [u8], digits: [u8], length: Int, payload: [
     cut_off_length_is_dropped(before, digits, length)
   }
 }
+
+// True if the text and the counts are those of a capture that never had `part`, apart from one more
+// broken sequence, which starts where `part` does.
+spec fn is_broken(before: [u8], part: [u8], rest: [u8]) -> Bool {
+  whole = before + part + rest
+  without = before + rest
+  text_of(whole) == text_of(without)
+    and mode_after(:text, whole) == mode_after(:text, without)
+    and (every ending: Ending {
+      count_of(whole, ending) == count_of(without, ending) + Int(ending == :broken)
+    })
+    and first_broken(whole)
+      == (if count_of(before, :broken) > 0 { first_broken(before) } else { before.size })
+    and (is_outside(whole) or latest_start(whole) == latest_start(without) + part.size)
+}
+
+pub proof fn doubled_introducer_is_broken(before: [u8], rest: [u8]) {
+  require is_outside(before), rest.first() == 0x1b
+  claim is_broken(before, [0x1b], rest)
+
+  cut_off_introducer_is_dropped(before)
+  rest_is_unharmed(before, [0x1b], rest)
+}
+
+pub proof fn unterminated_sequence_is_broken(
+  before: [u8],
+  letter: u8,
+  parameters: [u8],
+  rest: [u8],
+) {
+  require is_outside(before), is_class_letter(letter), letter != 'B', are_parameters(parameters)
+  require rest.first() is some(0x1b | '\r' | '\n')
+  claim is_broken(before, [0x1b, letter] + parameters, rest)
+
+  cut_off_parameters_are_dropped(before, letter, parameters)
+  rest_is_unharmed(before, [0x1b, letter] + parameters, rest)
+}
+
+// A length is broken by any byte but a digit that it has room for, or a colon after a digit.
+pub proof fn bad_length_is_broken(before: [u8], digits: [u8], length: Int, rest: [u8]) {
+  require is_outside(before), digits.is_empty() or is_length(digits, length), not rest.is_empty()
+  require if '0' <= rest[0] <= '9' {
+    not digits.is_empty() and length * 10 + (Int(rest[0]) - '0') >= 1_000_000_000_000_000_000
+  } else {
+    rest[0] != ':' or digits.is_empty()
+  }
+
+  claim is_broken(before, [0x1b, 'B'] + digits, rest)
+
+  cut_off_length_is_dropped(before, digits, length)
+  rest_is_unharmed(before, [0x1b, 'B'] + digits, rest)
+}
+
+proof fn rest_is_unharmed(before: [u8], part: [u8], rest: [u8]) {
+  require is_outside(before), is_unfinished(before, part), not rest.is_empty()
+  require machine.step(mode_after(:text, before + part), rest[0]).ending == :broken
+  claim is_broken(before, part, rest)
+  decreases rest.size
+
+  if rest.size > 1 {
+    rest_is_unharmed(before, part, rest[..rest.size - 1])
+  } else {
+    first_broken_stays(before, part)
+  }
+}
+
+// The offset that's reported is that of the first broken sequence, whatever follows it.
+pub proof fn first_broken_stays(before: [u8], rest: [u8]) {
+  claim count_of(before + rest, :broken) >= count_of(before, :broken)
+  claim if count_of(before, :broken) > 0 { first_broken(before + rest) == first_broken(before) }
+
+  if not rest.is_empty() { first_broken_stays(before, rest[..rest.size - 1]) }
+}
