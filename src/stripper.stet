@@ -6,6 +6,7 @@ import cpu/filters
 import cpu/simd512
 import ./capture
 import ./machine { Class, Kept, Mode, introducer, terminator }
+import ./progress { Counts, Progress }
 
 const max_position = Size.largest()
 const max_list_size = 1 << 48
@@ -23,16 +24,51 @@ pub type Stripper {
   claim if @first_broken_at is some(offset) { offset <= @position }
   claim every count in @removed_by_class { count <= @position }
 
+spec fn counts_of(by_class: [Int]) -> Counts {
+  require by_class.size == 5
+
+  Counts {
+    cursor: by_class[0],
+    colour: by_class[1],
+    title: by_class[2],
+    blob: by_class[3],
+    other: by_class[4],
+  }
+}
+
+pub spec fn Stripper.progress(self, text: [u8]) -> Progress {
+  Progress {
+    text,
+    mode: @mode,
+    position: @position,
+    sequence_start: @sequence_start,
+    removed: counts_of(@removed_by_class),
+    broken: @broken,
+    first_broken_at: @first_broken_at,
+  }
+}
+
+// True if the state machine goes from `earlier` to this by reading `chunk`, and gives `text`.
+pub spec fn Stripper.follows(self, earlier: Stripper, chunk: [u8], text: [u8]) -> Bool {
+  @progress(text) == earlier.progress([]).after(chunk)
+}
+
 // True if all that this holds is right for these bytes. It doesn't depend on how they were split.
 pub spec fn Stripper.has_read(self, bytes: [u8]) -> Bool {
   opaque
-  @mode == capture.mode_after(:text, bytes)
-    and @position == bytes.size
-    and @sequence_start == (if @mode is :text { bytes.size } else { capture.latest_start(bytes) })
-    and (every class: Class { @removed(class) == capture.count_of(bytes, :removed(class)) })
-    and @broken == capture.count_of(bytes, :broken)
-    and (@first_broken_at is none) == (@broken == 0)
-    and (if @first_broken_at is some(offset) { offset == capture.first_broken(bytes) })
+  @progress(capture.text_of(bytes)).is_that_of(bytes)
+}
+
+// Each chunk carries on from the bytes before it.
+pub proof fn reads_on(earlier: Stripper, later: Stripper, before: [u8], chunk: [u8], text: [u8]) {
+  require earlier.has_read(before), later.follows(earlier, chunk, text)
+  claim later.has_read(before + chunk)
+  claim capture.text_of(before + chunk) == capture.text_of(before) + text
+
+  progress.can_be_joined(Progress { text: capture.text_of(before) }, earlier.progress([]), chunk)
+  prove later.progress(capture.text_of(before) + text)
+    == earlier.progress(capture.text_of(before)).after(chunk)
+  progress.follows_the_capture(earlier.progress(capture.text_of(before)), before, chunk)
 }
 
 pub fn Stripper.new() -> Stripper {
@@ -56,6 +92,8 @@ pub fn Stripper.has_room(self, chunk: [u8], out: [u8]) -> Bool {
 
 // Reads one byte, and returns what it adds to the text.
 inline fn Stripper.advance(edit self, byte: u8) -> Kept {
+  claim result == machine.step(old @mode, byte).kept
+  claim @progress([]) == Progress { ..(old self).progress([]).step(byte), text: [] }
   claim every before: List<u8> {
     if (old self).has_read(before) { @has_read(before + [byte]) }
   }
@@ -82,6 +120,7 @@ pub fn Stripper.feed_bytewise(edit self, chunk: [u8], edit out: List<u8>) {
   require @has_room(chunk, out)
   claim never panics
   claim terminates
+  claim @progress(out) == (old self).progress(old out).after(chunk)
   claim out == old out + capture.text_from(old @mode, chunk)
   claim every before: List<u8> {
     if (old self).has_read(before) { @has_read(before + chunk) }
@@ -89,6 +128,7 @@ pub fn Stripper.feed_bytewise(edit self, chunk: [u8], edit out: List<u8>) {
 
   for at, byte in chunk {
     invariant @mode == capture.mode_after(old @mode, chunk[..at])
+    invariant @progress(out).after(chunk[at..]) == (old self).progress(old out).after(chunk)
 
     // This is why it doesn't matter where a chunk ends.
     invariant every before: List<u8> {
