@@ -41,7 +41,7 @@ pub table class_of(letter: u8) -> Class {
 }
 
 // Leaving out line breaks means that a lost terminator can't swallow the lines after it.
-fn is_parameter(byte: u8) -> Bool {
+pub fn is_parameter(byte: u8) -> Bool {
   byte != introducer and byte != terminator and byte != '\n' and byte != '\r'
 }
 

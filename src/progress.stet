@@ -1,7 +1,7 @@
 // The state machine's run, in the form that suits the fast code's proofs: one value holds the text,
 // the counts and the offsets, and can start anywhere in a capture.
 import ./capture
-import ./machine { Class, Mode, introducer }
+import ./machine { Class, Mode, Remaining, introducer }
 
 pub spec data Counts {
   cursor: Int = 0,
@@ -139,4 +139,49 @@ pub proof fn can_be_joined(earlier: Progress, progress: Progress, bytes: [u8]) {
     prove earlier.then(progress.step(bytes[0])) == earlier.then(progress).step(bytes[0])
     can_be_joined(earlier, progress.step(bytes[0]), bytes[1..])
   }
+}
+
+// The next three say what a whole run of bytes does, so that the fast code can take it at once.
+
+pub proof fn text_is_copied(progress: Progress, bytes: [u8], size: Int) {
+  require progress.mode is :text, progress.sequence_start == progress.position
+  require 0 <= size <= bytes.size, every i in 0..size { bytes[i] != introducer }
+  claim progress.after(bytes)
+    == Progress {
+      ..progress,
+      text: progress.text + bytes[..size],
+      position: progress.position + size,
+      sequence_start: progress.position + size,
+    }.after(bytes[size..])
+
+  decreases size
+
+  if size > 0 {
+    text_is_copied(progress, bytes, size - 1)
+    prove progress.text + bytes[..size - 1] + [bytes[size - 1]] == progress.text + bytes[..size]
+  }
+}
+
+pub proof fn parameters_are_skipped(progress: Progress, bytes: [u8], size: Int) {
+  require progress.mode is :parameters(_)
+  require 0 <= size <= bytes.size, every i in 0..size { machine.is_parameter(bytes[i]) }
+  claim progress.after(bytes)
+    == Progress { ..progress, position: progress.position + size }.after(bytes[size..])
+  decreases size
+
+  if size > 0 { parameters_are_skipped(progress, bytes, size - 1) }
+}
+
+pub proof fn payload_is_skipped(progress: Progress, bytes: [u8], remaining: Remaining, size: Int) {
+  require progress.mode == :payload(remaining), 0 <= size <= bytes.size, size < remaining
+  claim progress.after(bytes)
+    == Progress {
+      ..progress,
+      mode: :payload(remaining - size),
+      position: progress.position + size,
+    }.after(bytes[size..])
+
+  decreases size
+
+  if size > 0 { payload_is_skipped(progress, bytes, remaining, size - 1) }
 }
