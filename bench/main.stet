@@ -65,14 +65,10 @@ fn compare(name: Str, take input: List<u8>) {
         (edit stripper, chunk, edit text) => stripper.feed_bytewise(chunk, edit text),
       ),
     )
-    bench.time(
-      "bulk",
-      captures,
-      capture => strip(
-        capture,
-        (edit stripper, chunk, edit text) => stripper.feed(chunk, edit text),
-      ),
-    )
+    bench.time("bulk", captures, capture => strip(capture, (edit stripper, chunk, edit text) => {
+      if not stripper.has_room(chunk, text) { panic("no capture has 64 PiB") }
+      stripper.feed(chunk, edit text)
+    }))
   })
 
   Console.print("{name}\n{report.comparison_text("bytewise")}")

@@ -11,9 +11,14 @@ const crowded_stretch = 128
 const not_parameters = ascii_set("\x1b\x07\r\n")
 
 // Takes the text, parameters or payload that `bytes` starts with, and returns its size.
-inline fn Stripper.skip_run(edit self, bytes: [u8]) -> Size {
+inline fn Stripper.skip_run(edit self, bytes: [u8], text: ProofOnly<List<u8>>) -> Size {
   proved require @position + bytes.size <= max_position
+  claim result <= bytes.size and @position == old @position + result
+  claim (@mode is :introduced) == (old @mode is :introduced)
+  claim @progress(if @mode is :text { text + bytes[..result] } else { text }).after(bytes[result..])
+    == (old self).progress(text).after(bytes)
 
+  spec before = @progress(text)
   var size: Size = 0
   match @mode {
     :text => size = bytes.find_or_end(introducer)
@@ -26,6 +31,14 @@ inline fn Stripper.skip_run(edit self, bytes: [u8]) -> Size {
     :introduced | :blob | :length(_) => {}
   }
 
+  proof {
+    if before.mode is :text { progress.text_is_copied(before, bytes, size) }
+    if before.mode is :parameters(_) { progress.parameters_are_skipped(before, bytes, size) }
+    if before.mode is :payload(remaining) {
+      progress.payload_is_skipped(before, bytes, remaining, size)
+    }
+  }
+
   @position += size
   if @mode is :text { @sequence_start = @position }
   size
@@ -33,7 +46,9 @@ inline fn Stripper.skip_run(edit self, bytes: [u8]) -> Size {
 
 // Counts what `strip_blocks` took, which starts and ends outside any sequence.
 inline fn Stripper.add(edit self, taken: Taken) {
-  proved require @position + taken.size <= max_position
+  proved require @mode is :text and @position + taken.size <= max_position
+  proved require every count in taken.removed_by_class { 0 <= count <= taken.size }
+  claim @progress([]) == (old self).progress([]).then(taken.progress([]))
 
   @position += taken.size
   @sequence_start = @position
@@ -56,38 +71,52 @@ inline fn Stripper.is_quicker_bytewise(self, is_crowded: Bool) -> Bool {
 // buffer, and returns the size of that text. It may overwrite the rest.
 pub simd fn Stripper.strip(edit self, edit buffer: [u8]) -> Size {
   require buffer.size >= margin
+  claim terminates
 
   // The text can be one byte longer than the chunk, if an introducer was held back.
   claim result <= buffer.size - margin + 1
+  claim @follows(old self, (old buffer)[margin..], buffer[..result])
 
   simd512.enable()
   if buffer.size - margin > max_position - @position { panic("no capture has 64 PiB") }
 
+  spec input = buffer
+  spec goal = @progress([]).after(input[margin..])
   var at: Size = margin, end: Size = 0
   while at < buffer.size {
     invariant margin <= at <= buffer.size and @position == old @position + at - margin
     invariant end + Int(@mode is :introduced) <= at - margin + 1
+    invariant buffer[at..] == input[at..] and @progress(buffer[..end]).after(input[at..]) == goal
 
     var crowded_until = at
     if @mode is :text and at + block_size < buffer.size {
+      spec earlier = @progress([])
+      proof progress.can_be_joined(earlier, Progress { text: buffer[..end] }, input[at..])
       taken = strip_blocks(edit buffer, at, end)
       @add(taken)
       at += taken.size
       end += taken.text_size
+      proof progress.can_be_joined(earlier, taken.progress(buffer[..end]), input[at..])
       if taken.size < short_run { crowded_until = at + crowded_stretch }
     }
 
     // Take one run, however long, and give the bytes after it to the state machine.
-    size = @skip_run(buffer[at..])
+    prove buffer[at..] == input[at..] and @progress(buffer[..end]).after(input[at..]) == goal
+    spec text = buffer[..end]
+    size = @skip_run(buffer[at..], proof_only(text))
     if @mode is :text {
       buffer.copy_items(at, end, size)
       end += size
+      prove buffer[..end] == text + input[at..][..size]
     }
 
     at += size
     while at < buffer.size {
       invariant margin <= at <= buffer.size and @position == old @position + at - margin
+      invariant end + Int(@mode is :introduced) <= at - margin + 1
+      invariant buffer[at..] == input[at..] and @progress(buffer[..end]).after(input[at..]) == goal
 
+      spec before = @progress(buffer[..end])
       byte = buffer[at]
       at += 1
       kept = @advance(byte)
@@ -101,6 +130,8 @@ pub simd fn Stripper.strip(edit self, edit buffer: [u8]) -> Size {
         end += 1
       }
 
+      prove buffer[..end] == before.step(byte).text
+      prove @progress(buffer[..end]) == before.step(byte)
       if not @is_quicker_bytewise(at < crowded_until) { break }
     }
   }

@@ -31,6 +31,16 @@ pub spec fn Counts.add(self, class: Class, count: Int) -> Counts {
   }
 }
 
+pub spec fn Counts.plus(self, more: Counts) -> Counts {
+  Counts {
+    cursor: @cursor + more.cursor,
+    colour: @colour + more.colour,
+    title: @title + more.title,
+    blob: @blob + more.blob,
+    other: @other + more.other,
+  }
+}
+
 // A Stripper's fields, and the text that it has given.
 pub spec data Progress {
   text: List<u8> = [],
@@ -95,13 +105,7 @@ pub spec fn Progress.then(self, rest: Progress) -> Progress {
     mode: rest.mode,
     position: @position + rest.position,
     sequence_start: @position + rest.sequence_start,
-    removed: Counts {
-      cursor: @removed.cursor + rest.removed.cursor,
-      colour: @removed.colour + rest.removed.colour,
-      title: @removed.title + rest.removed.title,
-      blob: @removed.blob + rest.removed.blob,
-      other: @removed.other + rest.removed.other,
-    },
+    removed: @removed.plus(rest.removed),
     broken: @broken + rest.broken,
     first_broken_at: if @first_broken_at is none and rest.first_broken_at is some(offset) {
       some(@position + offset)

@@ -1,10 +1,11 @@
 // Runs the state machine over a capture that arrives in chunks, and counts what it removes.
-part bulk, blocks, guessing
+part bulk, blocks, marks, guessing
 
 import masks
 import cpu/filters
 import cpu/simd512
 import ./capture
+import ./lookahead { Source }
 import ./machine { Class, Kept, Mode, introducer, terminator }
 import ./progress { Counts, Progress }
 
@@ -146,10 +147,16 @@ pub fn Stripper.feed_bytewise(edit self, chunk: [u8], edit out: List<u8>) {
 // Reads the capture's next chunk, and adds its text to `out`. This is `strip`, on a copy.
 pub fn Stripper.feed(edit self, chunk: [u8], edit out: List<u8>) {
   require @has_room(chunk, out)
-  tested claim same as Stripper.feed_bytewise
+  claim same as Stripper.feed_bytewise
+  claim @progress(out) == (old self).progress(old out).after(chunk)
 
   start = out.size
   out.grow_by(margin, 0)
   out.extend(chunk)
+  prove out[start..][margin..] == chunk
+  proof progress.can_be_joined(Progress { text: old out }, @progress([]), chunk)
   out.truncate(start + @strip(edit out[start..]))
+  prove out[..start] == old out
+  prove @follows(old self, chunk, out[start..])
+  prove out == old out + out[start..]
 }
