@@ -74,7 +74,7 @@ pub simd fn Stripper.strip(edit self, edit buffer: [u8]) -> Size {
   claim terminates
 
   // The text can be one byte longer than the chunk, if an introducer was held back.
-  claim result <= buffer.size - margin + 1
+  claim result <= buffer.size - margin + 1 and @position == old @position + buffer.size - margin
   claim @follows(old self, (old buffer)[margin..], buffer[..result])
 
   simd512.enable()

@@ -40,6 +40,8 @@ fn print_chunk(edit buffer: [u8]) {
 
 // Prints the text of a chunk whose turn it is, unless the guess was wrong.
 fn print_guess(guess: Guess, edit buffer: [u8]) -> Bool {
+  proved require guess.is_in(buffer)
+
   var stripper = Baton.get()
   (from, to) = stripper.finish(guess, edit buffer) else return false
   Baton.set(stripper)
@@ -55,6 +57,7 @@ type Slot {
   guess: Guess? = none,
   payload_end: Offset = 0,  // the end of the latest payload that misled a guess
 } where buffer.size >= guess_margin
+  claim if @guess is some(guess) { guess.is_in(@buffer) and @number is not none }
 
 fn Slot.new(chunk_size: ChunkSize) -> Slot {
   Slot { buffer: List<u8>.filled(guess_margin + chunk_size, 0) }
@@ -62,14 +65,20 @@ fn Slot.new(chunk_size: ChunkSize) -> Slot {
 
 // Returns how many of the chunk's bytes the file still has.
 fn Slot.fetch(edit self, file: io.File) -> Size {
+  proved require @guess is none
+  claim if succeeds { guess_margin + result <= @buffer.size }
+
   file.read_at(@at, edit @buffer[guess_margin..]) catch e { fail Failure.read_failed(e) }
 }
 
 // Waits for the chunk's turn, if there's a chunk, and prints its text.
 fn Slot.print(edit self, file: io.File) {
+  claim @number is none
+
   number = @number.take() else return
+  guess = @guess.take()
   turns.wait_for(Printing, number)
-  if not (@guess.take() is some(guess) and print_guess(guess, edit @buffer)) {
+  if not (guess is some(made) and print_guess(made, edit @buffer)) {
     end = guess_margin + @fetch(file)
     print_chunk(edit @buffer[guess_margin - margin..end])
 
@@ -92,6 +101,8 @@ fn Slot.print_if_due(edit self, file: io.File) {
 fn work_on_file(file: io.File, size: Size, chunk_size: ChunkSize) {
   var older = Slot(chunk_size), newer = Slot(chunk_size)
   loop {
+    invariant newer.number is none
+
     number = Printing.take_number()
     if number >= size.ceil_div(chunk_size) { return older.print(file) }
 

@@ -135,14 +135,14 @@ test "blocks are stripped up to a blob, without the state machine's help" {
     == Taken { size: 500, text_size: 140, removed_by_class: [20, 20, 20, 0, 20] }
 }
 
-fn expect_as_model_with_guesses(input: [u8], chunk_size: Int) {
+fn expect_as_model_with_guesses(input: [u8], chunk_size: Int, known_payload: Size) {
   var stripper = Stripper(), out = List<u8>()
-  for chunk in input.chunks(chunk_size) { stripper.feed_with_guess(chunk, edit out) }
+  for chunk in input.chunks(chunk_size) { stripper.feed_with_guess(chunk, edit out, known_payload) }
   model.expect_outcome(input, stripper, out)
 }
 
-test "guessing matches the model on sessions" (seed: u32, chunk_size: u8) {
-  expect_as_model_with_guesses(model.session(seed, 6000), 1 + 8 * Int(chunk_size))
+test "guessing matches the model on sessions" (seed: u32, chunk_size: u8, known_payload: u8) {
+  expect_as_model_with_guesses(model.session(seed, 6000), 1 + 8 * Int(chunk_size), known_payload)
 }
 
 test "guessing matches the model whatever the chunk starts and ends in" {
@@ -151,7 +151,7 @@ test "guessing matches the model whatever the chunk starts and ends in" {
   first = each("", "[", "1:", "<")
   filler = "text<C1>".repeat(100)
   input = capture("{opening.pad_start(1000)}{first}{filler}{ending}")
-  expect_as_model_with_guesses(input, 1000)
+  expect_as_model_with_guesses(input, 1000, each(0, 9, 1000))
 }
 
 test "a guess starts soon after a payload of arbitrary bytes" {
