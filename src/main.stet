@@ -6,9 +6,11 @@ must only panic explicitly
 import cli
 import cores
 import io
+import system
+import ./capture
 import ./machine { Class }
 import ./relay { Failure }
-import ./stripper { Stripper }
+import ./stripper { Stripper, reads_on }
 
 // Starting cores takes about as long as stripping this much on one.
 const large_size = 4 << 20
@@ -28,43 +30,73 @@ data Options {
 
 Options is cli.Cli { file as "FILE", counts as "-c --counts" }
 
-// Prints the text of the next chunk as soon as it's read. Returns false at the end of the input.
-fn print_chunk(edit input: io.Reader, edit stripper: Stripper, edit text: List<u8>) -> Bool {
-  size = input.fill(1) catch e { fail Failure.read_failed(e) }
-  if size == 0 { return false }
-
-  text.clear()
-  chunk = input.buffered()
-  if not stripper.has_room(chunk, text) { panic("no capture has 64 PiB") }
-  stripper.feed(chunk, edit text)
-  input.skip(size)
-  io.write_stdout(text) catch e { fail Failure.write_failed(e) }
-  true
+// True if the text that's been printed, and all that `stripper` holds, are those of these bytes.
+spec fn has_printed(bytes: [u8], stripper: Stripper) -> Bool {
+  io.printed() == capture.text_of(bytes) and stripper.has_read(bytes)
 }
 
-fn print_file(take file: io.File) -> Stripper {
-  stat = file.stat() catch e { fail Failure.read_failed(e) }
-  if stat.kind is :file and Size.of(stat.size) is some(size) and size >= large_size {
-    core_count = min(cores.count(), max_file_cores)
-    if core_count > 1 {
-      return relay.print_file(file, size, file_chunk_size, core_count)
+// True if every read of the capture has agreed with `contents`.
+spec fn is_capture(path: Path?, contents: [u8]) -> Bool {
+  if path is some(named) {
+    io.holds(named.display(), contents)
+  } else {
+    (every io.stdin() returned input { io.holds(input.name, contents) })
+      and every io.open_stdin() returned opened {
+        if opened is some(file) { io.holds(file.name, contents) }
+      }
+  }
+}
+
+// Prints the text of each chunk as soon as it's read, until the input ends or it has read at least
+// `enough` bytes.
+fn print_chunks(edit input: io.Reader, enough: Int = Int.max_value()) -> Stripper {
+  proved require input.position() == 0 and input.end == system.no_limit
+
+  spec name = (old input).name
+  claim every contents: List<u8> {
+    if succeeds and io.holds(name, contents) {
+      min(enough, contents.size) <= result.position <= contents.size
+        and has_printed(contents[..result.position], result)
     }
   }
 
-  var input = file.into_reader(), stripper = Stripper(), text = List<u8>()
-  while print_chunk(edit input, edit stripper, edit text) {}
-  stripper
-}
+  var stripper = Stripper(), text = List<u8>()
+  while stripper.position < enough {
+    invariant input.name == name and input.end == system.no_limit
+    invariant stripper.position == input.position()
+    invariant every contents: List<u8> {
+      if io.holds(name, contents) {
+        stripper.position <= contents.size and has_printed(contents[..stripper.position], stripper)
+      }
+    }
 
-// Starts on one core, and goes on to more if the input turns out to be large.
-fn print_stdin() -> Stripper {
-  var input = io.stdin(), stripper = Stripper(), text = List<u8>()
-  while stripper.position < large_size {
-    if not print_chunk(edit input, edit stripper, edit text) { return stripper }
+    size = input.fill(1) catch e { fail Failure.read_failed(e) }
+    if size == 0 { break }
+
+    spec earlier = stripper
+    text.clear()
+    chunk = input.buffered()
+    if not stripper.has_room(chunk, text) { panic("no capture has 64 PiB") }
+    stripper.feed(chunk, edit text)
+    prove stripper.position == earlier.position + size
+    prove every contents: List<u8> {
+      if io.holds(name, contents) {
+        contents[..stripper.position] == contents[..earlier.position] + chunk
+          and stripper.has_read(contents[..stripper.position])
+          and capture.text_of(contents[..stripper.position])
+            == capture.text_of(contents[..earlier.position]) + text
+      }
+    } by {
+      if io.holds(name, contents) {
+        reads_on(earlier, stripper, contents[..earlier.position], chunk, text)
+      }
+    }
+
+    input.skip(size)
+    io.write_stdout(text) catch e { fail Failure.write_failed(e) }
   }
 
-  // One core is left for the pipe's writer.
-  relay.print_rest_of_stdin(stripper, pipe_chunk_size, (cores.count() - 1).clamp(1, max_pipe_cores))
+  stripper
 }
 
 // Returns none for standard input, unless that's redirected from a file.
@@ -72,13 +104,89 @@ fn open(path: Path?) -> io.File? {
   if path is some(name) { io.open(name) } else { io.open_stdin() }
 }
 
+// What's left to do after `start`.
+type Work = finished(Stripper) | whole_file(io.File, size: Size) | rest_of_stdin(Stripper)
+
+// Prints the text on one core, unless the capture is large. Standard input has no size, so that's
+// printed until it turns out to be.
+fn start(path: Path?) -> Work {
+  claim never uses files except [files.read]
+
+  // Whatever sizes the reads have, the text and the counts are those of the whole capture.
+  claim every contents: List<u8> {
+    if succeeds and is_capture(path, contents) {
+      match result {
+        :finished(stripper) => has_printed(contents, stripper)
+        :whole_file(_, size) => size >= large_size and io.printed() == []
+        :rest_of_stdin(stripper) => path is none
+          and large_size <= stripper.position <= contents.size
+          and has_printed(contents[..stripper.position], stripper)
+      }
+    }
+  }
+
+  opened = open(path) catch e { fail Failure.read_failed(e) }
+  file = take opened else {
+    var input = io.stdin()
+    spec name = input.name
+    stripper = print_chunks(edit input, large_size)
+    prove path is none
+    prove every contents: List<u8> {
+      if is_capture(path, contents) { io.holds(name, contents) }
+    }
+
+    return if stripper.position < large_size {
+      :finished(stripper)
+    } else {
+      :rest_of_stdin(stripper)
+    }
+  }
+
+  stat = file.stat() catch e { fail Failure.read_failed(e) }
+  if stat.kind is :file and Size.of(stat.size) is some(size) and size >= large_size {
+    if cores.count() > 1 { return :whole_file(file, size) }
+  }
+
+  var input = file.into_reader()
+  spec name = input.name
+  stripper = print_chunks(edit input)
+  prove every contents: List<u8> {
+    if is_capture(path, contents) { io.holds(name, contents) }
+  }
+
+  :finished(stripper)
+}
+
 fn print_text(path: Path?) -> Stripper {
   claim never uses files except [files.read]
 
-  opened = open(path) catch e { fail Failure.read_failed(e) }
-  match take opened {
-    some(file) => print_file(file)
-    none => print_stdin()
+  // If `start` finishes, nothing else is printed, and its answer is the one that's reported.
+  claim never uses Stdout except [start, relay.print_file, relay.print_rest_of_stdin]
+  claim start.calls.size == 1
+  claim before start(given) { identical(given, path) }
+  claim before relay.print_file(_, size, _, _) {
+    any start(_) returned :whole_file(_, found) { size == found }
+  }
+
+  claim before relay.print_rest_of_stdin(stripper, _, _) {
+    any start(_) returned :rest_of_stdin(found) { stripper == found }
+  }
+
+  claim every start(_) returned work {
+    if work is :finished(stripper) { succeeds and result == stripper }
+  }
+
+  match start(path) {
+    :finished(stripper) => stripper
+    :whole_file(file, size) =>
+      relay.print_file(file, size, file_chunk_size, min(cores.count(), max_file_cores))
+
+    // One core is left for the pipe's writer.
+    :rest_of_stdin(stripper) => relay.print_rest_of_stdin(
+      stripper,
+      pipe_chunk_size,
+      (cores.count() - 1).clamp(1, max_pipe_cores),
+    )
   }
 }
 

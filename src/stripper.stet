@@ -148,6 +148,7 @@ pub fn Stripper.feed_bytewise(edit self, chunk: [u8], edit out: List<u8>) {
 pub fn Stripper.feed(edit self, chunk: [u8], edit out: List<u8>) {
   require @has_room(chunk, out)
   claim same as Stripper.feed_bytewise
+  claim @position == old @position + chunk.size
   claim @progress(out) == (old self).progress(old out).after(chunk)
 
   start = out.size
