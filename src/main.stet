@@ -8,8 +8,8 @@ import cores
 import io
 import system
 import ./capture
-import ./machine { Class }
 import ./relay { Failure }
+import ./report
 import ./stripper { Stripper, reads_on }
 
 // Starting cores takes about as long as stripping this much on one.
@@ -57,6 +57,14 @@ fn print_chunks(edit input: io.Reader, enough: Int = Int.max_value()) -> Strippe
     if succeeds and io.holds(name, contents) {
       min(enough, contents.size) <= result.position <= contents.size
         and has_printed(contents[..result.position], result)
+    }
+  }
+
+  // A read that fails leaves just the text before it.
+  claim every contents: List<u8> {
+    if fails :read_failed(_) and io.holds(name, contents) {
+      input.position() <= contents.size
+        and io.printed() == capture.text_of(contents[..input.position()])
     }
   }
 
@@ -190,35 +198,35 @@ fn print_text(path: Path?) -> Stripper {
   }
 }
 
-fn report_counts(stripper: Stripper) {
-  for class in Class.all { io.print_error("{class.name} {stripper.removed(class)}") }
-}
-
-// Reports the sequences that were broken or cut off, and returns the exit code.
-fn report_damage(stripper: Stripper) -> u8 {
-  var exit_code: u8 = 0
-  if stripper.first_broken_at is some(offset) {
-    sequences = stripper.broken.with_noun("broken sequence", "broken sequences")
-    io.print_error("seqstrip: dropped {sequences}, the first at offset {offset}")
-    exit_code = 1
-  }
-
-  if stripper.cut_off_at() is some(offset) {
-    bytes = (stripper.position - offset).with_noun("byte", "bytes")
-    io.print_error("seqstrip: dropped a sequence cut off at the end: {bytes} from offset {offset}")
-    exit_code = 1
-  }
-
-  exit_code
-}
-
 fn run(options: Options) -> u8 {
-  stripper = print_text(options.file?.path())
-  if options.counts { report_counts(stripper) }
-  report_damage(stripper)
+  // The report and the exit code are those of the capture that was printed.
+  claim never uses Stdout except [print_text]
+  claim never uses Stderr except [report.print]
+  claim print_text.calls.size == 1 and report.print.calls.size == Int(succeeds)
+  claim before print_text(path) { identical(path, options.file?.path()) }
+  claim before report.print(stripper, with_counts) {
+    print_text returned stripper and with_counts == options.counts
+  }
+
+  claim if succeeds { report.print returned result }
+
+  report.print(print_text(options.file?.path()), options.counts)
 }
 
 fn main() -> u8 {
+  claim run.calls.size <= 1
+  claim before run(options) {
+    any cli.read<Options>(_, _, _, _, _) returned given { identical(given, options) }
+  }
+
+  claim every run(_) returned code { result == code }
+  claim every run(_) failed failure {
+    match failure {
+      :read_failed(_) => result == 2
+      :write_failed(e) => result == if e.reason is :closed { 141 } else { 3 }
+    }
+  }
+
   options = cli.read<Options>("seqstrip") catch e { return cli.report(e) }
   run(options) catch failure {
     match failure {
