@@ -103,6 +103,7 @@ pub fn Stripper.finish(edit self, guess: Guess, edit buffer: [u8]) -> (Size, Siz
   proved require guess.is_in(buffer)
   claim if result is some((from, to)) { from <= to <= buffer.size }
   claim if result is some((from, to)) { @follows(old self, guess.chunk, buffer[from..to]) }
+  claim if result is not none { @position == old @position + guess.chunk.size }
   claim if result is none { self == old self }
   claim buffer.size == old buffer.size
 

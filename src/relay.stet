@@ -24,29 +24,41 @@ fn Holder.get(self) -> Stripper { @stripper }
 
 fn Holder.set(edit self, stripper: Stripper) { @stripper = stripper }
 
-fn print(text: [u8]) {
+// Prints a chunk's text, and leaves the Stripper that has read it for the next turn.
+fn pass_on(stripper: Stripper, text: [u8]) {
+  claim Baton.set.calls.size == 1 and Baton.set(stripper) called
+  claim if succeeds { io.printed() == text }
+
+  Baton.set(stripper)
   io.write_stdout(text) catch e { fail Failure.write_failed(e) }
 }
 
 // Strips and prints the chunk `buffer[margin..]`. It has to be that chunk's turn.
-fn print_chunk(edit buffer: [u8]) {
+fn print_chunk(edit stripper: Stripper, edit buffer: [u8]) {
   require buffer.size >= margin
 
-  var stripper = Baton.get()
   text_size = stripper.strip(edit buffer)
-  Baton.set(stripper)
-  print(buffer[..text_size])
+  pass_on(stripper, buffer[..text_size])
 }
 
 // Prints the text of a chunk whose turn it is, unless the guess was wrong.
-fn print_guess(guess: Guess, edit buffer: [u8]) -> Bool {
+fn print_guess(edit stripper: Stripper, guess: Guess, edit buffer: [u8]) -> Bool {
   proved require guess.is_in(buffer)
 
-  var stripper = Baton.get()
   (from, to) = stripper.finish(guess, edit buffer) else return false
-  Baton.set(stripper)
-  print(buffer[from..to])
+  pass_on(stripper, buffer[from..to])
   true
+}
+
+// True if `later` and `text` are what the machine makes of the bytes that the file has next.
+spec fn reads_next(earlier: Stripper, later: Stripper, contents: [u8], text: [u8]) -> Bool {
+  later.follows(earlier, part_of(contents, earlier.position, later.position), text)
+}
+
+// As much of this range as the file has, since it may be shorter than it was.
+spec fn part_of(contents: [u8], from: Int, to: Int) -> [u8] {
+  start = from.clamp(0, contents.size)
+  contents[start..to.clamp(start, contents.size)]
 }
 
 // A buffer for one chunk of a file at a time. `number` is none if there's nothing to print.
@@ -58,6 +70,13 @@ type Slot {
   payload_end: Offset = 0,  // the end of the latest payload that misled a guess
 } where buffer.size >= guess_margin
   claim if @guess is some(guess) { guess.is_in(@buffer) and @number is not none }
+
+// True unless the slot has a guess that's of other bytes than the file has there.
+spec fn Slot.agrees_with(self, contents: [u8]) -> Bool {
+  if @guess is some(guess) {
+    part_of(contents, @at, @at + guess.chunk.size) == guess.chunk
+  }
+}
 
 fn Slot.new(chunk_size: ChunkSize) -> Slot {
   Slot { buffer: List<u8>.filled(guess_margin + chunk_size, 0) }
@@ -78,14 +97,16 @@ fn Slot.print(edit self, file: io.File) {
   number = @number.take() else return
   guess = @guess.take()
   turns.wait_for(Printing, number)
-  if not (guess is some(made) and print_guess(made, edit @buffer)) {
+  var stripper = Baton.get()
+  if stripper.position != @at { panic("chunks take their turns in order") }
+
+  if not (guess is some(made) and print_guess(edit stripper, made, edit @buffer)) {
     end = guess_margin + @fetch(file)
-    print_chunk(edit @buffer[guess_margin - margin..end])
+    print_chunk(edit stripper, edit @buffer[guess_margin - margin..end])
 
     // The file has become shorter, which is a failure for an `io.Reader` too.
     if end < @buffer.size { fail Failure.read_failed(file.error(:busy)) }
 
-    stripper = Baton.get()
     if stripper.mode is :payload(remaining) { @payload_end = stripper.position + remaining }
   }
 
@@ -99,9 +120,32 @@ fn Slot.print_if_due(edit self, file: io.File) {
 // One core's share of `print_file`. It has two slots, so that it can start on another chunk if the
 // turn of the last one is slow to come.
 fn work_on_file(file: io.File, size: Size, chunk_size: ChunkSize) {
+  claim never uses Stdout except [pass_on]
+  claim never uses Baton.set except [pass_on]
+
+  // Each turn prints the text of the file's next bytes, from where the last turn left off.
+  claim before pass_on(later, text) {
+    last Baton.get returned earlier and every contents: List<u8> {
+      if io.holds(file.name, contents) { reads_next(earlier, later, contents, text) }
+    }
+  }
+
+  // The baton is only used, and text is only printed, between waiting for a turn and ending it.
+  claim before Baton.get() {
+    turns.wait_for.calls.size == Printing.end_turn.calls.size + 1
+  }
+
+  claim before pass_on(_, _) { pass_on.calls.size == Printing.end_turn.calls.size }
+  claim before Printing.end_turn() { pass_on.calls.size == Printing.end_turn.calls.size + 1 }
+
   var older = Slot(chunk_size), newer = Slot(chunk_size)
   loop {
     invariant newer.number is none
+    invariant turns.wait_for.calls.size == Printing.end_turn.calls.size
+    invariant pass_on.calls.size == Printing.end_turn.calls.size
+    invariant every contents: List<u8> {
+      if io.holds(file.name, contents) { older.agrees_with(contents) }
+    }
 
     number = Printing.take_number()
     if number >= size.ceil_div(chunk_size) { return older.print(file) }
@@ -136,7 +180,9 @@ pub fn print_file(file: io.File, size: Size, chunk_size: ChunkSize, core_count: 
       work_on_file(file, size, chunk_size) catch turns.NoTurn(_) {}
     })
 
-    Baton.get()
+    stripper = Baton.get()
+    if stripper.position != size { panic("every chunk has had its turn") }
+    stripper
   }
 }
 
@@ -157,6 +203,30 @@ fn read_stdin(edit into: [u8]) -> Size {
 // One core's share of `print_rest_of_stdin`. Cores take turns to read as well as to print. A pipe
 // can't be read again after a wrong guess, so a chunk is stripped in its turn.
 fn work_on_stdin(chunk_size: ChunkSize) {
+  claim never uses Stdout except [pass_on]
+  claim never uses Baton.set except [pass_on]
+
+  // Each turn prints the text of what this core has just read, going on from the last turn.
+  claim before pass_on(later, text) {
+    last Baton.get returned earlier
+      and last read_stdin(chunk) returned size
+      and 0 < size <= chunk.size
+      and later.follows(earlier, chunk[..size], text)
+  }
+
+  // It prints in the turn that has the same number as its turn to read.
+  claim before pass_on(_, _) {
+    last Reading.take_number returned taken
+      and last turns.wait_for(_, number) returned _
+      and number == taken
+      and turns.wait_for.calls.size == 2 * read_stdin.calls.size
+      and Printing.end_turn.calls.size == pass_on.calls.size
+  }
+
+  // Whatever it reads is printed, once.
+  claim before read_stdin(_) { read_stdin.calls.size == pass_on.calls.size }
+  claim if succeeds { read_stdin.calls.size == pass_on.calls.size + 1 }
+
   var buffer = List<u8>.filled(margin + chunk_size, 0)
   loop {
     number = Reading.take_number()
@@ -170,7 +240,8 @@ fn work_on_stdin(chunk_size: ChunkSize) {
     Reading.end_turn()
 
     turns.wait_for(Printing, number)
-    print_chunk(edit buffer[..margin + size])
+    var stripper = Baton.get()
+    print_chunk(edit stripper, edit buffer[..margin + size])
     Printing.end_turn()
   }
 }
