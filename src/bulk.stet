@@ -107,7 +107,6 @@ pub simd fn Stripper.strip(edit self, edit buffer: [u8]) -> Size {
     if @mode is :text {
       buffer.copy_items(at, end, size)
       end += size
-      prove buffer[..end] == text + input[at..][..size]
     }
 
     at += size

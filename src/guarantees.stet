@@ -171,7 +171,6 @@ pub proof fn doubled_introducer_is_broken(before: [u8], rest: [u8]) {
   require is_outside(before), rest.first() == 0x1b
   claim is_broken(before, [0x1b], rest)
 
-  cut_off_introducer_is_dropped(before)
   rest_is_unharmed(before, [0x1b], rest)
 }
 

@@ -72,10 +72,7 @@ pub fn Guess.new(edit buffer: [u8], known_payload: Size = 0) -> Guess {
 
   head_end = margin + head_size
   var rest = Stripper()
-  prove buffer[margin..head_end] == chunk[..head_size]
-  prove buffer[head_end..][margin..] == chunk[head_size..]
   text_size = rest.strip(edit buffer[head_end..])
-  prove buffer[margin..head_end] == chunk[..head_size]
   Guess { head_end, rest, text_size, chunk: proof_only(chunk) }
 }
 
@@ -112,12 +109,9 @@ pub fn Stripper.finish(edit self, guess: Guess, edit buffer: [u8]) -> (Size, Siz
 
   spec head = guess.chunk[..guess.head_end - margin]
   spec tail = guess.chunk[guess.head_end - margin..]
-  spec tail_text = buffer[guess.head_end..text_end]
   var after = self
   head_text_size = after.strip(edit buffer[..guess.head_end])
   spec head_text = buffer[..head_text_size]
-  prove after.follows(self, head, head_text)
-  prove head + tail == guess.chunk
   proof progress.can_be_split(@progress([]), head, tail)
   proof progress.can_be_joined(after.progress(head_text), Progress {}, tail)
   if guess.rest.position > 0 {
@@ -125,11 +119,9 @@ pub fn Stripper.finish(edit self, guess: Guess, edit buffer: [u8]) -> (Size, Siz
     after.append(guess.rest)
   }
 
-  prove after.follows(self, guess.chunk, head_text + tail_text)
   self = after
   text_start = guess.head_end - head_text_size
   buffer.copy_items(0, text_start, head_text_size)
-  prove buffer[text_start..text_end] == head_text + tail_text
   (text_start, text_end)
 }
 

@@ -105,8 +105,6 @@ proof fn sequence_is_removed(from: Progress, bytes: [u8], end: Int) {
     }.after(bytes[end + 1..])
 
   spec opened = from.step(bytes[0]).step(bytes[1])
-  prove from.after(bytes) == from.step(bytes[0]).after(bytes[1..])
-  prove from.after(bytes) == opened.after(bytes[2..])
   progress.parameters_are_skipped(opened, bytes[2..], end - 2)
 }
 
@@ -123,9 +121,6 @@ proof fn stray_introducer_is_kept(from: Progress, bytes: [u8]) {
   }
 
   claim from.after(bytes) == kept.after(bytes[1..])
-
-  prove from.after(bytes) == from.step(bytes[0]).after(bytes[1..])
-  prove from.step(bytes[0]).step(bytes[1]) == kept.step(bytes[1])
 }
 
 // The machine ends up the same whether it reads all the bytes itself or takes over from this.
@@ -140,6 +135,7 @@ pub proof fn agrees_with_machine(source: Source, at: Int) {
     spec before = source.seen(at - 1)
     spec rest = source.bytes[before.settled..]
     if source.seen(at).is_open {
+      // Nothing is handed over until the sequence ends.
       prove source.handover(at) == source.handover(at - 1)
     } else if before.is_open {
       open_sequence_is_intact(source, at - 1)

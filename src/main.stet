@@ -136,13 +136,7 @@ fn start(path: Path?) -> Work {
   opened = open(path) catch e { fail Failure.read_failed(e) }
   file = take opened else {
     var input = io.stdin()
-    spec name = input.name
     stripper = print_chunks(edit input, large_size)
-    prove path is none
-    prove every contents: List<u8> {
-      if is_capture(path, contents) { io.holds(name, contents) }
-    }
-
     return if stripper.position < large_size {
       :finished(stripper)
     } else {
@@ -156,13 +150,7 @@ fn start(path: Path?) -> Work {
   }
 
   var input = file.into_reader()
-  spec name = input.name
-  stripper = print_chunks(edit input)
-  prove every contents: List<u8> {
-    if is_capture(path, contents) { io.holds(name, contents) }
-  }
-
-  :finished(stripper)
+  :finished(print_chunks(edit input))
 }
 
 fn print_text(path: Path?) -> Stripper {

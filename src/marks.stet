@@ -167,19 +167,7 @@ proof fn carried_marks_fit(
 
   spec reached = carried ^ parameters
   spec size = marks.size
-  spec neither = marks.not_colours & ~marks.titles
   carry_runs_through(parameters, starts, open)
-  prove every k in 0..block_size {
-    has_bit(ends, k) == (has_bit(reached, k) and not has_bit(parameters, k))
-  }
-
-  prove every k in 0..block_size {
-    has_bit(dropped, k) == (has_bit(reached, k) or has_bit(starts, k))
-  }
-
-  prove every k in 0..block_size {
-    has_bit(blocked, k) == lookahead.is_obstacle(false, block[k], next[k])
-  }
 
   prove every k in 0..block_size {
     has_bit(obstacles, k) == lookahead.is_obstacle(has_bit(reached, k), block[k], next[k])
@@ -187,38 +175,8 @@ proof fn carried_marks_fit(
 
   prove every k in 0..block_size { has_bit(before_obstacle, k) == (k < size) }
   prove every k in 0..size { not has_bit(obstacles, k) }
-  prove every k in 0..block_size {
-    has_bit(marks.inside, k) == (has_bit(dropped, k) and not has_bit(ends, k))
-  }
 
   prove every k in 0..block_size {
     if k <= size { marks.is_open_at(k) == has_bit(reached, k) }
   }
-
-  prove every k in 0..block_size {
-    has_bit(marks.kept, k) == (k < size and not has_bit(dropped, k))
-  }
-
-  prove every k in 0..block_size {
-    has_bit(marks.starts, k) == (k < size and has_bit(starts, k))
-  }
-
-  prove every k in 0..block_size {
-    has_bit(marks.not_colours, k) == (has_bit(marks.starts, k) and next[k] != 'C')
-  }
-
-  prove every k in 0..block_size {
-    has_bit(marks.titles, k) == (has_bit(marks.starts, k) and next[k] == 'T')
-  }
-
-  prove every k in 0..block_size {
-    has_bit(neither, k) == (has_bit(marks.not_colours, k) and not has_bit(marks.titles, k))
-  }
-
-  prove every k in 0..block_size {
-    has_bit(marks.others, k) == (has_bit(neither, k) and next[k] != 'M')
-  }
-
-  prove if size < block_size { has_bit(obstacles, size) }
-  prove if size < block_size { marks.is_open_at(size) == has_bit(ends, size) }
 }

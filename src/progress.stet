@@ -121,9 +121,7 @@ pub proof fn follows_the_capture(progress: Progress, before: [u8], chunk: [u8]) 
   decreases chunk.size
 
   if not chunk.is_empty() {
-    prove progress.step(chunk[0]).is_that_of(before + [chunk[0]])
     follows_the_capture(progress.step(chunk[0]), before + [chunk[0]], chunk[1..])
-    prove before + [chunk[0]] + chunk[1..] == before + chunk
   }
 }
 
@@ -160,10 +158,7 @@ pub proof fn text_is_copied(progress: Progress, bytes: [u8], size: Int) {
 
   decreases size
 
-  if size > 0 {
-    text_is_copied(progress, bytes, size - 1)
-    prove progress.text + bytes[..size - 1] + [bytes[size - 1]] == progress.text + bytes[..size]
-  }
+  if size > 0 { text_is_copied(progress, bytes, size - 1) }
 }
 
 pub proof fn parameters_are_skipped(progress: Progress, bytes: [u8], size: Int) {

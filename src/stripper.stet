@@ -157,7 +157,6 @@ pub fn Stripper.feed(edit self, chunk: [u8], edit out: List<u8>) {
   prove out[start..][margin..] == chunk
   proof progress.can_be_joined(Progress { text: old out }, @progress([]), chunk)
   out.truncate(start + @strip(edit out[start..]))
-  prove out[..start] == old out
   prove @follows(old self, chunk, out[start..])
   prove out == old out + out[start..]
 }
