@@ -51,6 +51,7 @@ spec fn is_capture(path: Path?, contents: [u8]) -> Bool {
 // `enough` bytes.
 fn print_chunks(edit input: io.Reader, enough: Int = Int.max_value()) -> Stripper {
   proved require input.position() == 0 and input.end == system.no_limit
+  proved require input.buffered().is_empty()
 
   spec name = (old input).name
   claim every contents: List<u8> {
@@ -59,6 +60,9 @@ fn print_chunks(edit input: io.Reader, enough: Int = Int.max_value()) -> Strippe
         and has_printed(contents[..result.position], result)
     }
   }
+
+  // It keeps nothing back, so other cores can go on reading standard input without this Reader.
+  claim if succeeds { input.buffered().is_empty() }
 
   // A read that fails leaves just the text before it.
   claim every contents: List<u8> {
@@ -71,7 +75,7 @@ fn print_chunks(edit input: io.Reader, enough: Int = Int.max_value()) -> Strippe
   var stripper = Stripper(), text = List<u8>()
   while stripper.position < enough {
     invariant input.name == name and input.end == system.no_limit
-    invariant stripper.position == input.position()
+    invariant stripper.position == input.position() and input.buffered().is_empty()
     invariant every contents: List<u8> {
       if io.holds(name, contents) {
         stripper.position <= contents.size and has_printed(contents[..stripper.position], stripper)
