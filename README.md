@@ -40,30 +40,67 @@ parameters. It's dropped up to that byte. A sequence that's broken, or cut off b
 capture, is always reported on standard error, with its offset in bytes from 0.
 
 ## What's proved
-The proofs are about the one-byte-at-a-time state machine (src/machine.stet). That the command's
-fast code agrees with it is only tested.
-- Running the machine over a capture in chunks gives the same text, counts and offsets wherever the
-  chunks are split.
-- Of the machine (src/guarantees.stet):
-  - Bytes outside any sequence are kept, unaltered and in order.
-  - A whole sequence or blob adds no text, and is counted once, under its class.
-  - One that's cut off at any point adds no text and isn't counted, and its offset is known.
-  - A line break is kept unless it's in a payload.
-  - No sequence, or start of one, is left in the text.
-- In the fast code too, no index is out of range, and the command changes no file but its output.
+**Of the one-byte-at-a-time state machine** (src/machine.stet, with claims in src/guarantees.stet):
+- Bytes outside any sequence are kept, unaltered and in order.
+- A whole sequence or blob adds no text, and is counted once, under its class.
+- One that's cut off at any point adds no text and isn't counted, and its offset is known.
+- A broken one is dropped up to the byte that breaks it, and counted as broken. The text and the
+  other counts are as if it had never been there, and the first one's offset is known.
+- A line break is kept unless it's in a payload.
+- No sequence, or start of one, is left in the text.
+
+**Of the fast code** (`strip` in src/bulk.stet, `Guess.new` and `finish` in src/guessing.stet):
+- Copying in bulk gives the machine's text, counts and offsets, wherever the chunks are split.
+- So does stripping a chunk ahead of its turn, whatever it guessed. A guess that's turned down
+  changes no count or offset.
+- It always ends, and doesn't panic on a capture of up to 64 PiB.
+
+**Of the command** (src/main.stet, src/report.stet), for a capture that doesn't change as it's read:
+- On one core, it prints exactly the machine's text for the whole capture, however its reads are
+  split, unless a read or a write fails. That's how it handles a capture under 4 MiB, and any file
+  with `STET_CORES=1`. The same is proved of the first 4 MiB of a longer pipe. A read that fails
+  there leaves just the text before it.
+- After such a run, standard error gets exactly the capture's counts, if they're asked for, and its
+  reports of broken and cut-off sequences. The exit code is 1 if there's such a report, or else 0.
+- A failure that reaches `main` gets the exit code in the table.
+- It changes no file but its output.
+
+**Of each core, on a large capture** (src/relay.stet):
+- Whatever it prints is the machine's text for one chunk, going on from the state that it was
+  handed, and it hands on the machine's state after that chunk.
+- For a file, the chunk is the file's next bytes from that state's offset. For a pipe, it's what
+  the core has just read, and the core prints each chunk once, before it reads another.
+
+The proofs stop there, since they can't follow one core's work into another's. So for a large
+capture, **that the chunks add up to the whole text and the right report isn't proved.** The proofs
+also rely on the claims of Stet's standard library, including those for its vector instructions.
+
+## What's checked at run time
+- On several cores, each chunk of a file starts where the last one ended, and the last ends at the
+  file's size.
+- A capture is at most 64 PiB.
 
 ## What's only tested
-- Copying in bulk gives the same text, counts and offsets as the machine, and so does stripping a
-  chunk ahead of its turn. These are the two `tested` claims.
-- The command prints the whole capture's text, in order, however its reads are split and its cores
-  are scheduled. A read that fails leaves just the text before it.
-- The options, the exit codes, and printing the counts and the reports of damage.
-- Just which bytes of a broken sequence are dropped, and that it's reported. Tests compare these,
-  and all the rest, with a separate parser (src/model.tests).
+- Cores take their turns one at a time and in order, start from the right state, and return the
+  last one. If a read or a write fails, they all stop, and a failed read leaves just the text before
+  it. src/relay.tests tries this in many schedules, and test/cores.sh and test/pipes.sh try it on
+  the built program.
+- That a file's size is found rightly, and so which captures count as large.
+- Parsing the options, telling a failed read from a failed write, and the messages for those.
+- That guesses are mostly right, and that blocks do most of the work. Only speed depends on these.
 - A capture of more than 4 GiB, through the built program (test/large.sh).
 
-It's checked at run time that a capture is at most 64 PiB, and that the fast code's sizes and counts
-are possible ones.
+Tests also compare the text, the counts and the offsets with a separate parser (src/model.tests).
+
+## How the proof of the fast code fits together
+None of these files' code runs.
+
+| File | What it has |
+|-|-|
+| src/capture.stet | What the machine makes of a whole capture |
+| src/progress.stet | The same run as one value, which can be split and joined |
+| src/lookahead.stet | A bytewise model of the block code, and why it agrees with that run |
+| src/marks.stet | Why the block code's masks agree with that model |
 
 ## Speed
     stet build bench/record.stet -o tmp/record && tmp/record 8000 > tmp/capture

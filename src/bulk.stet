@@ -1,4 +1,4 @@
-// The fast way to feed a Stripper. `feed`'s claim compares it with the bytewise loop.
+// The fast way to feed a Stripper. A reviewer only needs the claims on `strip`.
 part of stripper
 
 // Text is written this far behind what's being read, since a block is always written whole.
@@ -10,7 +10,8 @@ const crowded_stretch = 128
 
 const not_parameters = ascii_set("\x1b\x07\r\n")
 
-// Takes the text, parameters or payload that `bytes` starts with, and returns its size.
+// Takes the text, parameters or payload that `bytes` starts with, and returns its size. `text` is
+// the text so far.
 inline fn Stripper.skip_run(edit self, bytes: [u8], text: ProofOnly<List<u8>>) -> Size {
   proved require @position + bytes.size <= max_position
   claim result <= bytes.size and @position == old @position + result
@@ -75,11 +76,14 @@ pub simd fn Stripper.strip(edit self, edit buffer: [u8]) -> Size {
 
   // The text can be one byte longer than the chunk, if an introducer was held back.
   claim result <= buffer.size - margin + 1 and @position == old @position + buffer.size - margin
+
+  // The text, the counts and the offsets are the state machine's.
   claim @follows(old self, (old buffer)[margin..], buffer[..result])
 
   simd512.enable()
   if buffer.size - margin > max_position - @position { panic("no capture has 64 PiB") }
 
+  // All along, the state machine would reach the goal if it read the rest.
   spec input = buffer
   spec goal = @progress([]).after(input[margin..])
   var at: Size = margin, end: Size = 0

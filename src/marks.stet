@@ -133,7 +133,7 @@ proof fn carry_runs_through(parameters: u64, starts: u64, open: u64) {
   }
 }
 
-// Works through the arithmetic of `strip_block`, one mask at a time.
+// Works through the arithmetic of `strip_block`, which its conditions have to repeat.
 proof fn carried_marks_fit(
   block: Block,
   next: Block,

@@ -1,5 +1,6 @@
 // Strips a capture on several cores. They read their chunks side by side, and take turns, in the
-// capture's order, to print the text.
+// capture's order, to print the text. The claims are about one core's calls, since a proof can't
+// follow that order.
 import cores
 import io
 import system { FsError }
@@ -214,7 +215,8 @@ fn work_on_stdin(chunk_size: ChunkSize) {
       and later.follows(earlier, chunk[..size], text)
   }
 
-  // It prints in the turn that has the same number as its turn to read.
+  // It waits for the same number twice, to read and to print. That these are turns of `Reading` and
+  // of `Printing` is only tested.
   claim before pass_on(_, _) {
     last Reading.take_number returned taken
       and last turns.wait_for(_, number) returned _
