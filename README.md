@@ -62,7 +62,7 @@ capture, is always reported on standard error, with its offset in bytes from 0.
   there leaves just the text before it.
 - After such a run, standard error gets exactly the capture's counts, if they're asked for, and its
   reports of broken and cut-off sequences. The exit code is 1 if there's such a report, or else 0.
-- A failure that reaches `main` gets the exit code in the table.
+- A failed read or write that reaches `main` gets the exit code in the table.
 - It changes no file but its output.
 
 **Of each core, on a large capture** (src/relay.stet):

@@ -159,10 +159,6 @@ inline fn Scan.strip_block(edit self, edit buffer: [u8]) -> Bool {
   @others += others.count_ones()
   @end = filters.append_selected_u8(block, ~dropped & before_obstacle, edit buffer, @end)
 
-  // Without these, the proof needs a much longer search.
-  prove buffer[..@end] == @source.seen(@at + size).text
-  prove every i in @end + block_size..buffer.size { buffer[i] == @source.bytes[i] }
-
   if size < block_size {
     @open = (ends >> size) & 1
     @at += size

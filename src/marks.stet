@@ -58,6 +58,15 @@ spec fn Marks.fit(self, k: Int, byte: u8, next: u8) -> Bool {
     and has_bit(@others, k) == (starts and next != 'C' and next != 'T' and next != 'M')
 }
 
+spec fn Marks.count_at_most(self, lanes: Int, limit: Int) -> Bool {
+  require 0 <= lanes <= block_size
+
+  count_ones(@starts, lanes) <= limit
+    and count_ones(@not_colours, lanes) <= limit
+    and count_ones(@titles, lanes) <= limit
+    and count_ones(@others, lanes) <= limit
+}
+
 // If each bit is right, then so are the text and the counts that come from the first `lanes` bits.
 proof fn marks_are_seen(source: Source, at: Int, block: Block, marks: Marks, lanes: Int) {
   require source.from <= at, at + block_size < source.bytes.size
@@ -77,6 +86,7 @@ proof fn marks_are_seen(source: Source, at: Int, block: Block, marks: Marks, lan
   claim after.is_clear and after.is_open == marks.is_open_at(min(lanes, marks.size))
   claim after.text == before.text + filters.selected(block, marks.kept, lanes)
   claim after.started == before.started.plus(added)
+  claim marks.count_at_most(lanes, min(lanes, marks.size))
 
   decreases lanes
 
@@ -110,6 +120,7 @@ proof fn block_is_seen(scan: Scan, buffer: [u8], block: Block, next: Block, mark
 
   spec after = scan.source.seen(scan.at + marks.size)
   claim after.is_clear and after.is_open == marks.is_open_at(marks.size)
+  claim marks.count_at_most(block_size, marks.size)
   claim after.text == buffer[..scan.end] + filters.selected(block, marks.kept, block_size)
   claim after.started == started(
     scan.sequences + marks.starts.count_ones(),
