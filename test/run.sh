@@ -33,6 +33,10 @@ expect_text err folder
 if [ -w /dev/full ]; then
   expect_exit 3 sh -c '"$PROGRAM" in > /dev/full'
   expect_text err 'the output is incomplete'
+
+  # The counts are output too, and only the exit code can say that they were lost.
+  expect_exit 3 sh -c '"$PROGRAM" --counts in 2> /dev/full'
+  cmp expected out
 fi
 
 expect_exit 0 "$PROGRAM" --help
