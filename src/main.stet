@@ -202,6 +202,9 @@ fn run(options: Options) -> u8 {
 
   claim if succeeds { report.print returned result }
 
+  // Only a run that fails can have lost any of its report.
+  claim if succeeds { report.is_delivered() }
+
   report.print(print_text(options.file?.path()), options.counts)
 }
 

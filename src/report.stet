@@ -76,6 +76,11 @@ fn cut_off(stripper: Stripper) -> Text {
 
 spec fn said() -> [u8] { Stderr.write.calls.flat_map(call => call.args.bytes) }
 
+// True if standard error has taken all that it was given.
+pub spec fn is_delivered() -> Bool {
+  every Stderr.write(_) returned outcome { outcome is :done }
+}
+
 // Prints the report, and returns the exit code.
 pub fn print(stripper: Stripper, with_counts: Bool) -> u8 {
   claim every bytes: List<u8> {
@@ -83,6 +88,8 @@ pub fn print(stripper: Stripper, with_counts: Bool) -> u8 {
       said() == report_on(bytes, with_counts) and result == Int(is_damaged(bytes))
     }
   }
+
+  claim if succeeds { is_delivered() }
 
   // Nothing is dropped in silence, and there's no complaint about a capture that exits with 0.
   claim result <= 1 and if not with_counts { said().is_empty() == (result == 0) }
