@@ -20,7 +20,7 @@ That prints `$ make ok`, and on standard error:
 | 0 | Every sequence was whole |
 | 1 | Some were broken or cut off. The rest of the capture was still stripped and printed |
 | 2 | The command line is wrong, or the capture couldn't be read |
-| 3 | The text couldn't be written. If its reader went away, the code is 141 |
+| 3 | The text or the report couldn't be written. If its reader went away, the code is 141 |
 
 ## The format
 | Sequence | Class |
@@ -62,6 +62,7 @@ capture, is always reported on standard error, with its offset in bytes from 0.
   there leaves just the text before it.
 - After such a run, standard error gets exactly the capture's counts, if they're asked for, and its
   reports of broken and cut-off sequences. The exit code is 1 if there's such a report, or else 0.
+  If standard error won't take them, that's a failed write.
 - A failed read or write that reaches `main` gets the exit code in the table.
 - It changes no file but its output.
 

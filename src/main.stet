@@ -194,7 +194,7 @@ fn run(options: Options) -> u8 {
   // The report and the exit code are those of the capture that was printed.
   claim never uses Stdout except [print_text]
   claim never uses Stderr except [report.print]
-  claim print_text.calls.size == 1 and report.print.calls.size == Int(succeeds)
+  claim print_text.calls.size == 1 and report.print.calls.size == Int(print_text returned _)
   claim before print_text(path) { identical(path, options.file?.path()) }
   claim before report.print(stripper, with_counts) {
     print_text returned stripper and with_counts == options.counts
@@ -205,7 +205,8 @@ fn run(options: Options) -> u8 {
   // Only a run that fails can have lost any of its report.
   claim if succeeds { report.is_delivered() }
 
-  report.print(print_text(options.file?.path()), options.counts)
+  stripper = print_text(options.file?.path())
+  report.print(stripper, options.counts) catch e { fail Failure.write_failed(e) }
 }
 
 fn main() -> u8 {

@@ -1,4 +1,5 @@
 // What the command says on standard error once it has read a capture, and its exit code.
+import io
 import ./capture
 import ./machine { Class }
 import ./stripper { Stripper }
@@ -84,20 +85,25 @@ pub spec fn is_delivered() -> Bool {
 // Prints the report, and returns the exit code.
 pub fn print(stripper: Stripper, with_counts: Bool) -> u8 {
   claim every bytes: List<u8> {
-    if stripper.has_read(bytes) {
+    if succeeds and stripper.has_read(bytes) {
       said() == report_on(bytes, with_counts) and result == Int(is_damaged(bytes))
     }
   }
 
-  claim if succeeds { is_delivered() }
+  // It fails if the report couldn't be written, and for no other reason.
+  claim succeeds == is_delivered()
 
   // Nothing is dropped in silence, and there's no complaint about a capture that exits with 0.
-  claim result <= 1 and if not with_counts { said().is_empty() == (result == 0) }
+  claim if succeeds {
+    result <= 1 and if not with_counts { said().is_empty() == (result == 0) }
+  }
 
   damage = broken(stripper) + cut_off(stripper)
   report = (if with_counts { counts(stripper) } else { "" }) + damage
 
-  // If this fails, there's nowhere left to say so.
-  if not report.is_empty() { _ = Stderr.write(report) }
+  if not report.is_empty() and Stderr.write(report) is :failed(reason) {
+    fail io.Error { path: "standard error", reason }
+  }
+
   if damage.is_empty() { 0 } else { 1 }
 }

@@ -37,6 +37,10 @@ if [ -w /dev/full ]; then
   # The counts are output too, and only the exit code can say that they were lost.
   expect_exit 3 sh -c '"$PROGRAM" --counts in 2> /dev/full'
   cmp expected out
+
+  # So is a report of damage. With nothing to report, nothing is lost.
+  expect_exit 3 sh -c 'printf "a\\033" | "$PROGRAM" 2> /dev/full'
+  expect_exit 0 sh -c '"$PROGRAM" in 2> /dev/full'
 fi
 
 expect_exit 0 "$PROGRAM" --help
