@@ -1,12 +1,63 @@
 #!/bin/sh
-# Sends the output of the built program, $PROGRAM, to the capture that it's reading.
+# Sends the output of the built program, $PROGRAM, to the capture that it's reading. However the
+# two are named, it has to refuse, and leave the capture as it was.
 set -eu
 
 # If the program feeds on its own text, this stops it before the disk is full.
 ulimit -f 100000
 
-printf 'header\na \033C1\007line\n' > original
-cp original capture
-{ read -r _; "$PROGRAM" >> capture 2> err || echo $? > code; } < capture
-cmp original capture
-echo 2 | diff - code
+# Each of these gives the capture to the program in another way.
+by_name() { "$PROGRAM" capture; }
+by_symbolic_link() { "$PROGRAM" symbolic; }
+by_hard_link() { "$PROGRAM" hard; }
+as_input() { "$PROGRAM" < capture; }
+by_dash() { "$PROGRAM" - < capture; }
+by_device() { "$PROGRAM" /dev/stdin < capture; }
+open_to_write() { "$PROGRAM" <> capture; }
+partly_read() { { read -r _; "$PROGRAM"; } < capture; }
+ways='by_name by_symbolic_link by_hard_link as_input by_dash by_device open_to_write partly_read'
+
+: > capture
+ln -s capture symbolic
+ln capture hard
+
+# Runs the command $1 on a fresh capture. It has to exit with $2, and leave the capture equal to $3.
+check() {
+  cat original > capture
+  code=0
+  eval "$1" 2> err || code=$?
+  if [ $code != "$2" ] || ! cmp "$3" capture; then
+    echo "$1, with $lines lines: expected exit code $2, and got $code: $(cat err)"
+    exit 1
+  fi
+}
+
+expect_refusal() {
+  check "$1" 2 "$2"
+  echo 'seqstrip: the capture is also the output' | diff - err
+}
+
+# The first size is for one core, and the second for several.
+for lines in 1 500000; do
+  { printf '\033Theader\007\n'; yes "$(printf 'a \033C1\007line')" | head -n $lines; } > original
+  yes 'a line' | head -n $lines > expected
+
+  for way in $ways; do
+    expect_refusal "$way >> capture" original
+    expect_refusal "$way 1<> hard" original
+
+    # The shell has emptied it by now, which mustn't pass for success.
+    expect_refusal "$way > symbolic" /dev/null
+
+    # Any other file will do, even one with the same bytes.
+    cat original > other
+    check "$way >> other" 0 original
+    tail -n $lines other | cmp expected -
+  done
+done
+
+# Standard input isn't the capture if a file is named.
+check '"$PROGRAM" capture < other >> other' 0 original
+
+# A device can be both, as a terminal is.
+check '"$PROGRAM" < /dev/null > /dev/null' 0 original
