@@ -13,13 +13,14 @@ That prints `$ make ok`, and on standard error:
     blob 1
     other 0
 
-`seqstrip [--counts] [FILE]` reads standard input if FILE is missing or is `-`.
+`seqstrip [--counts] [FILE]` reads standard input if FILE is missing or is `-`. It can't strip a
+capture in place, and refuses to run if its output is redirected to the capture's own file.
 
 | Exit code | Meaning |
 |-|-|
 | 0 | Every sequence was whole |
 | 1 | Some were broken or cut off. The rest of the capture was still stripped and printed |
-| 2 | The command line is wrong, or the capture couldn't be read |
+| 2 | The command line is wrong, the capture couldn't be read, or it's also the output |
 | 3 | The text or the report couldn't be written. If its reader went away, the code is 141 |
 
 ## The format
@@ -87,6 +88,7 @@ also rely on the claims of Stet's standard library, including those for its vect
   it. src/relay.tests tries this in many schedules, and test/cores.sh and test/pipes.sh try it on
   the built program.
 - That a file's size is found rightly, and so which captures count as large.
+- That a capture which is also the output is refused (test/own_output.sh).
 - Parsing the options, telling a failed read from a failed write, and the messages for those.
 - That guesses are mostly right, and that blocks do most of the work. Only speed depends on these.
 - A capture of more than 4 GiB, through the built program (test/large.sh).

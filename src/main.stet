@@ -209,6 +209,16 @@ fn run(options: Options) -> u8 {
   report.print(stripper, options.counts) catch e { fail Failure.write_failed(e) }
 }
 
+// True if standard output is redirected to the capture's own file. If either can't be looked at, as
+// on a system without /dev/stdout, this says no, and leaves any failure to the read or the write.
+fn is_own_output(path: Path?) -> Bool {
+  output = (io.stat("/dev/stdout") catch _ { none }) else return false
+  input = (io.stat(path else "/dev/stdin") catch _ { none }) else return false
+
+  // A terminal or a socket can be both without harm.
+  output.kind is :file and output.is_same_file(input)
+}
+
 fn main() -> u8 {
   claim run.calls.size <= 1
   claim before run(options) {
@@ -224,6 +234,10 @@ fn main() -> u8 {
   }
 
   options = cli.read<Options>("seqstrip") catch e { return cli.report(e) }
+  if is_own_output(options.file?.path()) {
+    return io.report(2, "seqstrip: the capture is also the output")
+  }
+
   run(options) catch failure {
     match failure {
       :read_failed(e) => io.report(2, "seqstrip: {e}")
