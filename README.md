@@ -64,7 +64,8 @@ capture, is always reported on standard error, with its offset in bytes from 0.
 - After such a run, standard error gets exactly the capture's counts, if they're asked for, and its
   reports of broken and cut-off sequences. The exit code is 1 if there's such a report, or else 0.
   If standard error won't take them, that's a failed write.
-- A failed read or write that reaches `main` gets the exit code in the table.
+- A failed read or write gets the exit code in the table. On several cores, that's only proved once
+  they've reported it.
 - It changes no file but its output.
 
 **Of each core, on a large capture** (src/relay.stet):

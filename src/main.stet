@@ -64,6 +64,8 @@ fn print_chunks(edit input: io.Reader, enough: Int = Int.max_value()) -> Strippe
   // It keeps nothing back, so other cores can go on reading standard input without this Reader.
   claim if succeeds { input.buffered().is_empty() }
 
+  claim if fails { io.Reader.fill failed _ or io.write_stdout failed _ }
+
   // A read that fails leaves just the text before it.
   claim every contents: List<u8> {
     if fails :read_failed(_) and io.holds(name, contents) {
@@ -124,6 +126,11 @@ type Work = finished(Stripper) | whole_file(io.File, size: Size) | rest_of_stdin
 fn start(path: Path?) -> Work {
   claim never uses files except [files.read]
 
+  // It turns no capture down.
+  claim if fails {
+    open failed _ or io.File.stat failed _ or print_chunks failed _
+  }
+
   // Whatever sizes the reads have, the text and the counts are those of the whole capture.
   claim every contents: List<u8> {
     if succeeds and is_capture(path, contents) {
@@ -176,6 +183,13 @@ fn print_text(path: Path?) -> Stripper {
     if work is :finished(stripper) { succeeds and result == stripper }
   }
 
+  // Otherwise the answer is the cores'. A failure is never taken for an answer.
+  claim if succeeds {
+    (any start(_) returned :finished(stripper) { result == stripper })
+      or relay.print_file returned result
+      or relay.print_rest_of_stdin returned result
+  }
+
   match start(path) {
     :finished(stripper) => stripper
     :whole_file(file, size) =>
@@ -220,7 +234,10 @@ fn is_own_output(path: Path?) -> Bool {
 }
 
 fn main() -> u8 {
+  // It strips the capture once, unless the command line stops it or the capture is the output.
+  claim never uses Stdout except [run, cli.read, cli.report]
   claim run.calls.size <= 1
+  claim run called or cli.read<Options> failed _ or (is_own_output returned true and result == 2)
   claim before run(options) {
     any cli.read<Options>(_, _, _, _, _) returned given { identical(given, options) }
   }
