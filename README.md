@@ -40,6 +40,15 @@ A sequence is *broken* if it meets a byte that can't continue it, such as a line
 parameters. It's dropped up to that byte. A sequence that's broken, or cut off by the end of the
 capture, is always reported on standard error, with its offset in bytes from 0.
 
+## Limits
+- Captures are taken to have no ANSI sequences. ANSI's `ESC M` and `ESC c` look like the start of
+  ours, so the text after one is dropped as a broken sequence, often to the line's end.
+- A blob's length is trusted. If damage makes it too large, the text after the payload is dropped
+  with it, and the exit code is 0 unless the capture ends first.
+- A file that changes as it's read gets no warning. What's added is left out, and one that's
+  rewritten in place gives a mix of its old and new text. Only one that becomes shorter is noticed,
+  as a failed read with the message "it's busy".
+
 ## What's proved
 **Of the one-byte-at-a-time state machine** (src/machine.stet, with claims in src/guarantees.stet):
 - Bytes outside any sequence are kept, unaltered and in order.
