@@ -65,6 +65,52 @@ pub fn strip(capture: [u8]) -> Outcome {
   outcome
 }
 
+// Returns what `--list` should print, for the kinds with these names.
+pub fn list(capture: [u8], kinds: [Str]) -> Text {
+  var listing = "", at = 0, line = 1, column = 1
+  while at < capture.size {
+    sequence = parse(capture[at..]) else {
+      if capture[at] == '\n' { (line, column) = (line + 1, 1) } else { column += 1 }
+      at += 1
+      continue
+    }
+
+    (kind, size, content) = describe(capture[at..], sequence)
+    if kinds.has(kind) {
+      listing.add("{at}\t{size}\t{line}\t{column}\t{kind}\t{show(content)}\n")
+    }
+
+    at += size
+  }
+
+  listing
+}
+
+// Returns the kind, the size and the content of the sequence that `bytes` starts with.
+fn describe(bytes: [u8], sequence: Sequence) -> (Str, Int, [u8]) {
+  match sequence {
+    :cut_off => ("cut", bytes.size, bytes[1..])
+    :broken(size) => ("broken", size, bytes[1..size])
+    :whole(size) => match bytes[1] {
+      'M' => ("cursor", size, bytes[2..size - 1])
+      'C' => ("colour", size, bytes[2..size - 1])
+      'T' => ("title", size, bytes[2..size - 1])
+      'B' => ("blob", size, bytes[bytes.find_or_end(':') + 1..size])
+      else => ("other", size, bytes[1..size - 1])
+    }
+  }
+}
+
+fn show(content: [u8]) -> Text {
+  shown = content.first_items(200).map(byte => match byte {
+    0x5c => "\\\\"
+    0x20..=0x7e => "{Char(byte)}"
+    else => "\\x{Int(byte).hex(2)}"
+  })
+
+  shown.join("") + if content.size > 200 { "\\..." } else { "" }
+}
+
 // Compares a Stripper that has read the capture, and the text that it gave, with the model.
 pub fn expect_outcome(capture: [u8], stripper: Stripper, text: [u8]) {
   expected = strip(capture)

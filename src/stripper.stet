@@ -92,7 +92,7 @@ pub fn Stripper.has_room(self, chunk: [u8], out: [u8]) -> Bool {
 }
 
 // Reads one byte, and returns what it adds to the text.
-inline fn Stripper.advance(edit self, byte: u8) -> Kept {
+pub inline fn Stripper.advance(edit self, byte: u8) -> Kept {
   claim result == machine.step(old @mode, byte).kept
   claim @progress([]) == Progress { ..(old self).progress([]).step(byte), text: [] }
   claim every before: List<u8> {
