@@ -13,15 +13,16 @@ That prints `$ make ok`, and on standard error:
     blob 1
     other 0
 
-`seqstrip [--counts] [FILE]` reads standard input if FILE is missing or is `-`. It can't strip a
-capture in place, and refuses to run if its output is redirected to the capture's own file.
+`seqstrip [--counts] [--list KINDS] [FILE]` reads standard input if FILE is missing or is `-`. It
+can't strip a capture in place, and refuses to run if its output is redirected to the capture's own
+file.
 
 | Exit code | Meaning |
 |-|-|
 | 0 | Every sequence was whole |
 | 1 | Some were broken or cut off. The rest of the capture was still stripped and printed |
 | 2 | The command line is wrong, the capture couldn't be read, or it's also the output |
-| 3 | The text or the report couldn't be written. If its reader went away, the code is 141 |
+| 3 | The text, the list or the report couldn't be written. If its reader went away, the code is 141 |
 
 ## The format
 | Sequence | Class |
@@ -39,6 +40,34 @@ value. An ESC that's followed by neither a letter nor another ESC is ordinary te
 A sequence is *broken* if it meets a byte that can't continue it, such as a line break in its
 parameters. It's dropped up to that byte. A sequence that's broken, or cut off by the end of the
 capture, is always reported on standard error, with its offset in bytes from 0.
+
+## Listing what was removed
+`--list KINDS` prints, in place of the text, a row for each removed piece of those kinds, in the
+capture's order. Standard error and the exit code are as they'd be without it. With `--list all`,
+the capture above gives:
+
+    0	8	1	1	title	build
+    15	5	1	8	colour	32
+    22	7	1	10	blob	abc
+
+KINDS is `all`, or any of these, joined by commas:
+
+| Kind | The piece | Its content |
+|-|-|-|
+| `cursor`, `colour`, `title` | A whole sequence of that class | The parameters |
+| `other` | The same | The letter and the parameters |
+| `blob` | The same | The payload |
+| `broken` | What's dropped of a broken sequence, without the byte that breaks it | All after its ESC |
+| `cut` | A sequence that's cut off by the capture's end | All after its ESC |
+
+A row has six fields, with tabs between them:
+1. The offset of the piece's ESC in the capture, from 0.
+2. Its whole size in bytes.
+3. The line of the stripped text where it stood, from 1. Only an LF that's kept begins a line.
+4. The column there: 1 plus the bytes of text before it on that line.
+5. Its kind.
+6. The first 200 bytes of its content, and then `\...` if there are more. A backslash is written
+   `\\`, and a byte outside 0x20 to 0x7E as `\x` and two lower-case hex digits.
 
 ## Limits
 - Captures are taken to have no ANSI sequences. ANSI's `ESC M` and `ESC c` look like the start of

@@ -1,6 +1,6 @@
-// seqstrip [--counts] [FILE]
+// seqstrip [--counts] [--list KINDS] [FILE]
 //
-// Copies a terminal capture to standard output, without its control sequences.
+// Copies a terminal capture to standard output, without its control sequences, or lists those.
 must only panic explicitly
 
 import cli
@@ -8,8 +8,10 @@ import cores
 import io
 import system
 import ./capture
+import ./lister { Lister }
 import ./relay { Failure }
 import ./report
+import ./rows { Kind }
 import ./stripper { Stripper, reads_on }
 
 // Starting cores takes about as long as stripping this much on one.
@@ -26,9 +28,15 @@ const max_pipe_cores = 2
 data Options {
   file: cli.FileOrDash?,  // the capture, or standard input if there's none
   counts: Bool,           // report how many sequences of each class were removed
+
+  // list the removed pieces of these kinds, in place of the text. Join any of
+  // cursor, colour, title, blob, other, broken, cut and all with commas
+  list: List<Text>,
 }
 
-Options is cli.Cli { file as "FILE", counts as "-c --counts" }
+Options is cli.Cli {
+  file as "FILE", counts as "-c --counts", list as "--list KINDS"
+}
 
 // True if the text that's been printed, and all that `stripper` holds, are those of these bytes.
 spec fn has_printed(bytes: [u8], stripper: Stripper) -> Bool {
@@ -204,14 +212,44 @@ fn print_text(path: Path?) -> Stripper {
   }
 }
 
-fn run(options: Options) -> u8 {
+// Prints the rows of each chunk as soon as it's read.
+fn print_rows(path: Path?, kinds: [Kind]) -> Stripper {
+  opened = open(path) catch e { fail Failure.read_failed(e) }
+  var input = if take opened is some(file) { file.into_reader() } else { io.stdin() }
+  var lister = Lister(kinds), out = ""
+  loop {
+    size = input.fill(1) catch e { fail Failure.read_failed(e) }
+    out.clear()
+    if size == 0 { lister.finish(edit out) } else { lister.feed(input.buffered(), edit out) }
+    input.skip(size)
+    io.write_stdout(out) catch e { fail Failure.write_failed(e) }
+    if size == 0 { return lister.stripper }
+  }
+}
+
+// Returns none if the text is wanted.
+fn kinds_to_list(options: Options) -> List<Kind>? {
+  if options.list.is_empty() { return none }
+  rows.parse_kinds(options.list.join(",")) catch e {
+    allowed = system.unquoted_line(Kind.all.map(kind => kind.name).join(", "))
+    fail cli.invalid("seqstrip", "--list takes {allowed} or all, and not {quoted_line(e.word)}")
+  }
+}
+
+fn run(options: Options, kinds: List<Kind>?) -> u8 {
   // The report and the exit code are those of the capture that was printed.
-  claim never uses Stdout except [print_text]
+  claim never uses Stdout except [print_text, print_rows]
   claim never uses Stderr except [report.print]
-  claim print_text.calls.size == 1 and report.print.calls.size == Int(print_text returned _)
+  claim print_text.calls.size == Int(kinds is none)
+  claim print_rows.calls.size == Int(kinds is not none)
+  claim report.print.calls.size == Int(print_text returned _ or print_rows returned _)
   claim before print_text(path) { identical(path, options.file?.path()) }
+  claim before print_rows(path, chosen) {
+    identical(path, options.file?.path()) and kinds is some(given) and chosen == given
+  }
+
   claim before report.print(stripper, with_counts) {
-    print_text returned stripper and with_counts == options.counts
+    (print_text returned stripper or print_rows returned stripper) and with_counts == options.counts
   }
 
   claim if succeeds { report.print returned result }
@@ -219,7 +257,8 @@ fn run(options: Options) -> u8 {
   // Only a run that fails can have lost any of its report.
   claim if succeeds { report.is_delivered() }
 
-  stripper = print_text(options.file?.path())
+  file = options.file?.path()
+  stripper = if kinds is some(wanted) { print_rows(file, wanted) } else { print_text(file) }
   report.print(stripper, options.counts) catch e { fail Failure.write_failed(e) }
 }
 
@@ -237,13 +276,16 @@ fn main() -> u8 {
   // It strips the capture once, unless the command line stops it or the capture is the output.
   claim never uses Stdout except [run, cli.read, cli.report]
   claim run.calls.size <= 1
-  claim run called or cli.read<Options> failed _ or (is_own_output returned true and result == 2)
-  claim before run(options) {
+  claim run called
+    or cli.read<Options> failed _
+    or kinds_to_list failed _
+    or (is_own_output returned true and result == 2)
+  claim before run(options, _) {
     any cli.read<Options>(_, _, _, _, _) returned given { identical(given, options) }
   }
 
-  claim every run(_) returned code { result == code }
-  claim every run(_) failed failure {
+  claim every run(_, _) returned code { result == code }
+  claim every run(_, _) failed failure {
     match failure {
       :read_failed(_) => result == 2
       :write_failed(e) => result == if e.reason is :closed { 141 } else { 3 }
@@ -251,11 +293,12 @@ fn main() -> u8 {
   }
 
   options = cli.read<Options>("seqstrip") catch e { return cli.report(e) }
+  kinds = kinds_to_list(options) catch e { return cli.report(e) }
   if is_own_output(options.file?.path()) {
     return io.report(2, "seqstrip: the capture is also the output")
   }
 
-  run(options) catch failure {
+  run(options, kinds) catch failure {
     match failure {
       :read_failed(e) => io.report(2, "seqstrip: {e}")
 

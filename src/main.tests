@@ -1,11 +1,15 @@
 // These tests run the real main on a simulated machine.
-import server/scenarios { CommandResult, becomes_true, run_command, start_command }
+import system { FakeStdout }
+import server/scenarios { CommandResult, becomes_true, run_command, start_command, write_file }
 
 const session = "\x1bTbuild\x07$ make\n\x1bC32\x07ok\x1bC0\x07\n"
 
 fn with_tool(scene: fn()) {
   scenarios.run(main, autostart: false, files: [("session", session)], scene)
 }
+
+// Joins rows that are written with | between their fields.
+fn table_of(lines: [Str]) -> Text { lines.map(line => line.replace("|", "\t") + "\n").join("") }
 
 test "it strips a file, or standard input" with scenarios {
   with_tool(() => {
@@ -90,4 +94,161 @@ test "a reader that goes away ends it quietly with 141" with scenarios {
     expect process.wait_for_exit(1m) == 141
     expect process.stderr() == ""
   })
+}
+
+test "--list prints a row for each removed piece, in place of the text" with scenarios {
+  with_tool(() => {
+    input = "\x1bTbuild\x07$ make \x1bC32\x07ok\x1bB3:abc\n\x1bM1;2\x07done\x1bZq\x07\n"
+    expect run_command("--list all", input: input) == CommandResult {
+      stdout: table_of([
+        "0|8|1|1|title|build",
+        "15|5|1|8|colour|32",
+        "22|7|1|10|blob|abc",
+        "30|6|2|1|cursor|1;2",
+        "40|4|2|5|other|Zq",
+      ]),
+    }
+  })
+}
+
+test "--list shows what damage took from a file" with scenarios {
+  with_tool(() => {
+    write_file("damaged", "$ ls\r\n\x1bC1\x07a.txt\r\n\x1bTroot@db$ rm -r /srv\r\n$ \x1bB9:ab\ncd")
+    expect run_command("--list cut,broken damaged") == CommandResult {
+      exit_code: 1,
+      stdout: table_of(["17|21|3|1|broken|Troot@db$ rm -r /srv", `42|9|4|3|cut|B9:ab\x0acd`]),
+      stderr: "seqstrip: dropped 1 broken sequence, the first at offset 17\n"
+        + "seqstrip: dropped a sequence cut off at the end: 9 bytes from offset 42\n",
+    }
+  })
+}
+
+test "--list counts lines and columns in the text, and --counts has every class" with scenarios {
+  with_tool(() => {
+    input = "a\x1bB2:\n\nb\rc\x1bC\x07\x1bC7\x07\n\n\x1b[0m\x1bC0\x07"
+    expect run_command("--list colour,colour --counts", input: input) == CommandResult {
+      stdout: table_of(["10|3|1|5|colour|", "13|4|1|5|colour|7", "23|4|3|5|colour|0"]),
+      stderr: "cursor 0\ncolour 3\ntitle 0\nblob 1\nother 0\n",
+    }
+  })
+}
+
+test "--list escapes content, and adds up its kinds if it's given twice" with scenarios {
+  with_tool(() => {
+    input = "\x1bTC:\\x\té ~\x7f\x07\x1bB004:\n\x1b\x07\r\x1bB0:"
+    for arguments in ["--list title,blob", "--list title --list blob"] {
+      expect run_command(arguments, input: input) == CommandResult {
+        stdout: table_of([
+          `0|13|1|1|title|C:\\x\x09\xc3\xa9 ~\x7f`,
+          `13|10|1|1|blob|\x0a\x1b\x07\x0d`,
+          "23|4|1|1|blob|",
+        ]),
+      }
+    }
+  })
+}
+
+test "--list shows the first 200 bytes of content" with scenarios {
+  with_tool(() => {
+    (a, b, c, d) = ("a".repeat(200), "b".repeat(200), "c".repeat(199), "d".repeat(800))
+    expect run_command("--list all", input: "\x1bT{a}\x07\x1bZ{b}\x07\x1bB1000:{c}\t{d}")
+      == CommandResult {
+        stdout: table_of([
+          "0|203|1|1|title|{a}",
+          "203|203|1|1|other|Z{b[..199]}\\...",
+          "406|1007|1|1|blob|{c}\\x09\\...",
+        ]),
+      }
+  })
+}
+
+test "--list leaves the byte that breaks a sequence out of its row" with scenarios {
+  with_tool(() => {
+    expect run_command("--list title,all -", input: "\x1b\x1bM\x07\x1bB12x\x1bC3\x1bTt\x07y\x1b")
+      == CommandResult {
+        exit_code: 1,
+        stdout: table_of([
+          "0|1|1|1|broken|",
+          "1|3|1|1|cursor|",
+          "4|4|1|1|broken|B12",
+          "9|3|1|2|broken|C3",
+          "12|4|1|2|title|t",
+          "17|1|1|3|cut|",
+        ]),
+        stderr: "seqstrip: dropped 3 broken sequences, the first at offset 0\n"
+          + "seqstrip: dropped a sequence cut off at the end: 1 byte from offset 17\n",
+      }
+  })
+}
+
+test "--list reports damage that it doesn't list" with scenarios {
+  with_tool(() => {
+    expect run_command("--list title", input: "ok\x1bC31 lost\nnext\n") == CommandResult {
+      exit_code: 1,
+      stderr: "seqstrip: dropped 1 broken sequence, the first at offset 2\n",
+    }
+  })
+}
+
+test "--list refuses an unknown or empty word" with scenarios {
+  with_tool(() => {
+    message = "seqstrip: --list takes cursor, colour, title, blob, other, broken, cut or all"
+    for (kinds, word) in [("title,color", "color"), ("title,", ""), ("", "")] {
+      expect run_command("--list={kinds}", input: "\x1bTx\x07hi\n")
+        == CommandResult { exit_code: 2, stderr: "{message}, and not \"{word}\" (see --help)\n" }
+    }
+  })
+}
+
+test "a row is printed as soon as its piece has ended" with scenarios {
+  with_tool(() => {
+    process = start_command("--list all")
+    var rows = ""
+    for (typed, row) in [
+      ("a\x1bC1\x07", "1|4|1|2|colour|1"),
+      ("\x1bB1:x", "5|5|1|2|blob|x"),
+      ("\x1bTt\x1b", "10|3|1|2|broken|Tt"),
+    ] {
+      process.type_text(typed)
+      rows.add(table_of([row]))
+      expect becomes_true(1s, () => process.stdout() == rows)
+    }
+
+    process.close_input()
+    expect process.wait_for_exit(1m) == 1
+    expect process.stdout() == rows + table_of(["13|1|1|2|cut|"])
+  })
+}
+
+test "--list fails as the text does, for a missing file or a reader that has left" with scenarios {
+  with_tool(() => {
+    expect run_command("--list all x") == run_command("x")
+
+    process = start_command("--list all session")
+    process.close_output()
+    expect process.wait_for_exit(1m) == 141
+    expect process.stderr() == ""
+  })
+}
+
+// Gives this input a byte at a time, and then fails.
+type FailingStdin { input: List<u8> }
+
+FailingStdin is Stdin {
+  fn read_into(edit self, edit into: [u8]) -> Stdin.read_into {
+    into[0] = @input.first() else return :failed(:other)
+    _ = @input.remove(0)
+    :ok(1)
+  }
+
+  fn read(self, _max_bytes: Int) -> Stdin.read { panic("a Reader uses read_into") }
+  fn open_file(self) -> Stdin.open_file { :stream }
+  fn stat_file(self) -> Stdin.stat_file { :stream }
+}
+
+test "a read that fails leaves the rows before it, and no cut row"
+    with Stdin = FailingStdin { input: "a\x1bC1\x07\x1bTcut".bytes },
+      Stdout, Console = FakeStdout.new() {
+  expect print_rows(none, Kind.all) fails :read_failed(_)
+  expect Stdout.out == table_of(["1|4|1|2|colour|1"])
 }

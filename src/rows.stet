@@ -11,6 +11,22 @@ pub table kind_of(class: Class) -> Kind {
   :other  => :other
 }
 
+pub data UnknownKind { word: Text }
+
+// Reads a list such as "title,broken".
+pub fn parse_kinds(words: Str) -> List<Kind> {
+  var kinds = List<Kind>()
+  for word in words.split(',') {
+    if word == "all" {
+      kinds = Kind.all
+    } else {
+      kinds.push_unique(Kind.from_name(word) else fail UnknownKind { word })
+    }
+  }
+
+  kinds
+}
+
 // A row shows this many bytes of a piece's content.
 pub const max_shown = 200
 

@@ -23,3 +23,15 @@ test "200 bytes are shown, counted before escaping" {
   expect shown("\t".repeat(200)) == `\x09`.repeat(200)
   expect shown("\t".repeat(each(201, 1000))) == `\x09`.repeat(200) + `\...`
 }
+
+test "kinds can come in any order, and be repeated" {
+  expect parse_kinds("cut,title,cut") == [:cut, :title]
+  expect parse_kinds(each("all", "blob,all", "all,blob,all")) == Kind.all
+  for kind in Kind.all { expect parse_kinds(kind.name) == [kind] }
+}
+
+test "an unknown or empty word is refused, even beside all" {
+  expect parse_kinds("all,Title") fails UnknownKind { word: "Title" }
+  expect parse_kinds("title, blob") fails UnknownKind { word: " blob" }
+  expect parse_kinds(each("", ",", "all,", ",cut", "blob,,cut")) fails UnknownKind { word: "" }
+}
