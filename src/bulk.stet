@@ -12,7 +12,7 @@ const not_parameters = ascii_set("\x1b\x07\r\n")
 
 // Takes the text, parameters or payload that `bytes` starts with, and returns its size. `text` is
 // the text so far.
-inline fn Stripper.skip_run(edit self, bytes: [u8], text: ProofOnly<List<u8>>) -> Size {
+pub inline fn Stripper.skip_run(edit self, bytes: [u8], text: ProofOnly<List<u8>>) -> Size {
   proved require @position + bytes.size <= max_position
   claim result <= bytes.size and @position == old @position + result
   claim (@mode is :introduced) == (old @mode is :introduced)

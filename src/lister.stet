@@ -38,7 +38,7 @@ fn Lister.write_row(self, kind: Kind, start: Size, end: Size, edit out: Text) {
   )
 }
 
-fn Lister.advance(edit self, byte: u8, edit out: Text) {
+inline fn Lister.advance(edit self, byte: u8, edit out: Text) {
   at = @stripper.position
   start = @stripper.cut_off_at() else at
   step = machine.step(@stripper.mode, byte)
@@ -67,9 +67,41 @@ fn Lister.advance(edit self, byte: u8, edit out: Text) {
   }
 }
 
+// Adds as many of the bytes as leave the list within this size.
+inline fn keep(edit kept: List<u8>, bytes: [u8], max_size: Size) {
+  if kept.size < max_size { kept.extend(bytes.first_items(max_size - kept.size)) }
+}
+
+// Takes the text, parameters or payload that `bytes` starts with, and returns its size.
+inline fn Lister.skip_run(edit self, bytes: [u8]) -> Size {
+  size = @stripper.skip_run(bytes, proof_only([]))
+  if size == 0 { return 0 }
+
+  run = bytes[..size]
+  if @stripper.mode is :payload(_) { keep(edit @payload, run, max_shown + 1) }
+  if @stripper.mode is not :text {
+    keep(edit @head, run, head_size)
+  } else if run.find_last('\n') is some(line_feed) {
+    @line += run.count(byte => byte == '\n')
+    @column = size - line_feed
+  } else {
+    @column += size
+  }
+
+  size
+}
+
 // Reads the capture's next chunk, and adds the rows of the pieces that end in it to `out`.
 pub fn Lister.feed(edit self, chunk: [u8], edit out: Text) {
-  for byte in chunk { @advance(byte, edit out) }
+  if not @stripper.has_room(chunk, []) { panic("no capture has 64 PiB") }
+
+  var at: Size = 0
+  while at < chunk.size {
+    at += @skip_run(chunk[at..])
+    if at == chunk.size { break }
+    @advance(chunk[at], edit out)
+    at += 1
+  }
 }
 
 // Adds the row of the sequence that's cut off, if there's one. The capture has to end here.
