@@ -1,0 +1,85 @@
+#!/bin/sh
+# Tests --list on the built program, $PROGRAM, with real files, pipes and devices.
+set -eu
+
+# Prints the line $2, $1 times.
+repeat() { yes "$2" | head -n "$1"; }
+
+# Runs the program, and adds its exit code to what it says in the file err.
+run() {
+  code=0
+  "$PROGRAM" "$@" 2> err || code=$?
+  echo "exit $code" >> err
+}
+
+# A capture that's large enough for its text to go to several cores. Each line has 27 bytes.
+lines=200000
+{ repeat $lines "$(printf 'ab\033C1\007cd\033B3:\t\033\007ef\033Tlost it')"; printf '\033B9:cut'; } > capture
+awk -v lines=$lines 'BEGIN {
+  for (i = 0; i < lines; i++) {
+    printf "%d\t4\t%d\t3\tcolour\t1\n", 27 * i + 2, i + 1
+    printf "%d\t7\t%d\t5\tblob\t\\x09\\x1b\\x07\n", 27 * i + 8, i + 1
+    printf "%d\t9\t%d\t7\tbroken\tTlost it\n", 27 * i + 17, i + 1
+  }
+  printf "%d\t7\t%d\t1\tcut\tB9:cut\n", 27 * lines, lines + 1
+}' > expected
+
+# Files and pipes give the same rows, and the report is the one that the text gets.
+run --counts capture > /dev/null
+mv err expected_err
+check() {
+  run --counts --list all "$@" | cmp expected -
+  diff expected_err err
+}
+
+check capture
+check < capture
+for block in 1000 4097 1000000; do dd if=capture bs=$block 2> /dev/null | check; done
+
+run --counts --list title capture | cmp /dev/null -
+diff expected_err err
+
+# These failures are reported as they are for the text.
+expect_as_text() {
+  eval "run $1"
+  mv err expected_err
+  eval "run --list all $1"
+  diff expected_err err
+  grep -qx "exit $2" err
+}
+
+expect_as_text . 2
+expect_as_text '< .' 2
+expect_as_text 'capture | head -c 1 > /dev/null' 141
+if [ -w /dev/full ]; then expect_as_text 'capture > /dev/full' 3; fi
+
+cp capture original
+expect_as_text 'capture >> capture' 2
+cmp original capture
+
+# The file becomes shorter while the full pipe holds the program back. That's a failed read, which
+# leaves the rows before it, and none for the sequence that now ends the file.
+run --list all capture | {
+  dd bs=1 count=1 2> /dev/null
+  dd of=capture bs=1 count=0 seek=$((27 * 100000 + 20)) 2> /dev/null
+  cat
+} > out
+head -n 300002 expected | cmp - out
+grep -q busy err
+grep -qx 'exit 2' err
+
+# A size, an offset and a column that don't fit in 32 bits. Holes take no space on the disk.
+hole=4300000000
+add_hole() { dd of=capture bs=1 count=0 seek=$(($(wc -c < capture) + hole)) 2> /dev/null; }
+printf '\033T' > capture
+add_hole
+printf '\007' >> capture
+add_hole
+printf '\033Tcut' >> capture
+
+{
+  printf '0\t%s\t1\t1\ttitle\t%s\\...\n' $((hole + 3)) "$(repeat 200 '\x00' | tr -d '\n')"
+  printf '%s\t5\t1\t%s\tcut\tTcut\n' $((2 * hole + 3)) $((hole + 1))
+} > expected
+run --list all capture | diff expected -
+grep -qx 'exit 1' err
