@@ -6,7 +6,9 @@ fn row_with(content: [u8]) -> Text {
   out
 }
 
-fn shown(content: [u8]) -> Text { row_with(content).trim_suffix("\n").split('\t').list()[5] }
+fn content_field(content: [u8]) -> Text {
+  row_with(content).trim_suffix("\n").split('\t').list()[5]
+}
 
 test "a row is six fields, with plain numbers" {
   expect row_with("a b") == "5000000000\t1234\t1000\t7\ttitle\ta b\n"
@@ -14,14 +16,15 @@ test "a row is six fields, with plain numbers" {
 }
 
 test "backslashes, and bytes that aren't printable ASCII, are escaped" {
-  expect shown([0x00, 0x1f, 0x20, 0x7e, 0x7f, 0x80, 0xaf, 0xff]) == `\x00\x1f ~\x7f\x80\xaf\xff`
-  expect shown("\t\r\n") == `\x09\x0d\x0a`
-  expect shown(`\x09\...`) == `\\x09\\...`
+  expect content_field([0x00, 0x1f, 0x20, 0x7e, 0x7f, 0x80, 0xaf, 0xff])
+    == `\x00\x1f ~\x7f\x80\xaf\xff`
+  expect content_field("\t\r\n") == `\x09\x0d\x0a`
+  expect content_field(`\x09\...`) == `\\x09\\...`
 }
 
 test "200 bytes are shown, counted before escaping" {
-  expect shown("\t".repeat(200)) == `\x09`.repeat(200)
-  expect shown("\t".repeat(each(201, 1000))) == `\x09`.repeat(200) + `\...`
+  expect content_field("\t".repeat(200)) == `\x09`.repeat(200)
+  expect content_field("\t".repeat(each(201, 1000))) == `\x09`.repeat(200) + `\...`
 }
 
 test "kinds can come in any order, and be repeated" {
