@@ -12,7 +12,7 @@ const not_parameters = ascii_set("\x1b\x07\r\n")
 
 // Takes the text, parameters or payload that `bytes` starts with, and returns its size. `text` is
 // the text so far.
-pub inline fn Stripper.skip_run(edit self, bytes: [u8], text: ProofOnly<List<u8>>) -> Size {
+inline fn Stripper.skip_run(edit self, bytes: [u8], text: ProofOnly<List<u8>>) -> Size {
   proved require @position + bytes.size <= max_position
   claim result <= bytes.size and @position == old @position + result
   claim (@mode is :introduced) == (old @mode is :introduced)
@@ -42,6 +42,26 @@ pub inline fn Stripper.skip_run(edit self, bytes: [u8], text: ProofOnly<List<u8>
 
   @position += size
   if @mode is :text { @sequence_start = @position }
+  size
+}
+
+// `skip_run`, for a caller that looks at the run itself.
+pub inline fn Stripper.take_run(edit self, bytes: [u8]) -> Size {
+  proved require @position + bytes.size <= max_position
+  claim result <= bytes.size and capture.is_run(old @mode, bytes[..result])
+  claim @follows(old self, bytes[..result], if old @mode is :text { bytes[..result] } else { [] })
+
+  spec before = @progress([])
+  size = @skip_run(bytes, proof_only([]))
+  proof {
+    spec run = bytes[..size]
+    if before.mode is :text { progress.text_is_copied(before, run, size) }
+    if before.mode is :parameters(_) { progress.parameters_are_skipped(before, run, size) }
+    if before.mode is :payload(remaining) {
+      progress.payload_is_skipped(before, run, remaining, size)
+    }
+  }
+
   size
 }
 

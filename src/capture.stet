@@ -44,6 +44,17 @@ pub spec fn first_broken(capture: [u8]) -> Int {
   if count_of(before, :broken) > 0 { first_broken(before) } else { latest_start(before) }
 }
 
+// True if these bytes, read in this mode, are all text, all parameters or all short of a payload's
+// end.
+pub spec fn is_run(mode: Mode, bytes: [u8]) -> Bool {
+  match mode {
+    :text => every byte in bytes { byte != introducer }
+    :parameters(_) => every byte in bytes { machine.is_parameter(byte) }
+    :payload(remaining) => bytes.size < remaining
+    :introduced | :blob | :length(_) => bytes.is_empty()
+  }
+}
+
 // The mode is all that has to be carried from one chunk to the next.
 pub proof fn splitting_changes_nothing(mode: Mode, first: [u8], second: [u8]) {
   claim mode_after(mode, first + second) == mode_after(mode_after(mode, first), second)

@@ -1,15 +1,19 @@
 // Runs a Stripper over a capture that arrives in chunks, and writes a row for each piece that it
 // removes. It keeps only as much of a piece as a row can show.
+import ./capture
+import ./listing
 import ./machine
+import ./pieces { Piece }
 import ./rows { Kind, Row, max_shown }
-import ./stripper { Stripper }
+import ./stripper { Stripper, reads_on }
 
 // The introducer, the letter, all that a row shows and one more byte.
 const head_size = max_shown + 3
 
 pub type Lister {
-  kinds: List<Kind>,
+  pub readonly kinds: List<Kind>,
   pub readonly stripper: Stripper = Stripper(),
+  pub readonly seen: ProofOnly<List<u8>> = proof_only([]),  // all that's been read
 
   // Where the text has got to.
   line: Int = 1,
@@ -21,10 +25,55 @@ pub type Lister {
   payload: List<u8> = [],
 }
 
-pub fn Lister.new(take kinds: List<Kind>) -> Lister { Lister { kinds } }
+spec fn start_of(bytes: [u8], size: Size) -> [u8] { bytes[..min(size, bytes.size)] }
+
+// True if all that this holds is right for `seen`. It doesn't depend on how that was split.
+pub spec fn Lister.is_in_step(self) -> Bool {
+  text = capture.text_of(@seen)
+  piece = pieces.unfinished(@seen)
+  @stripper.has_read(@seen)
+    and @line == listing.line_after(text)
+    and @column == listing.column_after(text)
+    and @line <= @seen.size + 1
+    and @column <= @seen.size + 1 - Int(@stripper.mode is :introduced)
+    and @head == start_of(piece, head_size)
+    and @payload
+      == if @stripper.mode is :payload(_) {
+        start_of(listing.after_colon(piece), max_shown + 1)
+      } else {
+        []
+      }
+}
+
+// The rows of the pieces that have ended.
+pub spec fn Lister.listed(self) -> [u8] { listing.of(pieces.ended_in(@seen), @kinds) }
+
+pub fn Lister.new(take kinds: List<Kind>) -> Lister {
+  claim result.kinds == kinds and result.seen == [] and result.is_in_step()
+
+  Lister { kinds }
+}
+
+spec fn Lister.content(self, kind: Kind) -> [u8] {
+  match kind {
+    :cursor | :colour | :title => @head[min(2, @head.size)..]
+    :other | :broken | :cut => @head[min(1, @head.size)..]
+    :blob => @payload[..]
+  }
+}
 
 // Writes the row of the unfinished piece, as one of this kind that lies between these offsets.
 fn Lister.write_row(self, kind: Kind, start: Size, end: Size, edit out: Text) {
+  proved require start <= end
+  proved require kind is :blob or @head.size >= if kind is :broken | :cut { 1 } else { 2 }
+  claim out
+    == old out
+      + if @kinds.has(kind) {
+        rows.spelled(start, end - start, @line, @column, kind, @content(kind))
+      } else {
+        []
+      }
+
   if not @kinds.has(kind) { return }
 
   content = match kind {
@@ -39,10 +88,30 @@ fn Lister.write_row(self, kind: Kind, start: Size, end: Size, edit out: Text) {
 }
 
 inline fn Lister.advance(edit self, byte: u8, edit out: Text) {
+  proved require @is_in_step() and @seen.size < Size.largest()
+  claim @kinds == old @kinds and @seen == old @seen + [byte] and @is_in_step()
+  claim out == old out + listing.of(pieces.ended_by(old @seen, byte), @kinds)
+
+  proof pieces.unfinished_is_last(@seen)
+  spec ended = pieces.ended_by(@seen, byte)
   at = @stripper.position
   start = @stripper.cut_off_at() else at
   step = machine.step(@stripper.mode, byte)
+  prove at == @seen.size and start == at - pieces.unfinished(@seen).size
+  prove @stripper.mode == capture.mode_after(:text, @seen)
   if @stripper.mode is :payload(_) and @payload.size <= max_shown { @payload.push(byte) }
+
+  proof if ended.first() is some(piece) {
+    rows.start_is_enough(
+      piece.offset,
+      piece.bytes.size,
+      @line,
+      @column,
+      piece.kind,
+      listing.content_of(piece),
+      @content(piece.kind),
+    )
+  }
 
   match step.ending {
     none => {}
@@ -50,6 +119,7 @@ inline fn Lister.advance(edit self, byte: u8, edit out: Text) {
     some(:broken) => @write_row(:broken, start, at, edit out)
   }
 
+  prove out == old out + listing.of(ended, @kinds)
   if step.mode is :text | :introduced {
     @head.clear()
     @payload.clear()
@@ -57,6 +127,7 @@ inline fn Lister.advance(edit self, byte: u8, edit out: Text) {
 
   if step.mode is not :text and @head.size < head_size { @head.push(byte) }
 
+  @seen = proof_only(@seen + [byte])
   kept = @stripper.advance(byte)
   if kept is :nothing { return }
   if byte == '\n' {
@@ -73,18 +144,36 @@ inline fn keep(edit kept: List<u8>, bytes: [u8], max_size: Size) {
 }
 
 // Takes the text, parameters or payload that `bytes` starts with, and returns its size.
-inline fn Lister.skip_run(edit self, bytes: [u8]) -> Size {
-  size = @stripper.skip_run(bytes, proof_only([]))
+inline fn Lister.take_run(edit self, bytes: [u8]) -> Size {
+  proved require @is_in_step() and @seen.size + bytes.size <= Size.largest()
+  claim result <= bytes.size and @seen == old @seen + bytes[..result] and @is_in_step()
+  claim @kinds == old @kinds and @listed() == (old self).listed()
+
+  spec earlier = @stripper
+  spec text = capture.text_of(@seen)
+  prove earlier.mode == capture.mode_after(:text, @seen) and earlier.position == @seen.size
+  size = @stripper.take_run(bytes)
+  run = bytes[..size]
+  proof {
+    reads_on(earlier, @stripper, @seen, run, if earlier.mode is :text { run } else { [] })
+    pieces.unfinished_is_last(@seen)
+    pieces.run_ends_none(@seen, run)
+    if earlier.mode is :payload(_) { listing.payload_grows(pieces.unfinished(@seen), run) }
+  }
+
+  @seen = proof_only(@seen + run)
+  prove @stripper.mode == capture.mode_after(:text, @seen)
   if size == 0 { return 0 }
 
-  run = bytes[..size]
   if @stripper.mode is :payload(_) { keep(edit @payload, run, max_shown + 1) }
   if @stripper.mode is not :text {
     keep(edit @head, run, head_size)
   } else if run.find_last('\n') is some(line_feed) {
+    proof listing.column_moves(text, run, line_feed + 1)
     @line += run.count(byte => byte == '\n')
     @column = size - line_feed
   } else {
+    proof listing.column_moves(text, run, 0)
     @column += size
   }
 
@@ -93,19 +182,45 @@ inline fn Lister.skip_run(edit self, bytes: [u8]) -> Size {
 
 // Reads the capture's next chunk, and adds the rows of the pieces that end in it to `out`.
 pub fn Lister.feed(edit self, chunk: [u8], edit out: Text) {
+  proved require @is_in_step()
+  claim @kinds == old @kinds and @seen == old @seen + chunk and @is_in_step()
+  claim if (old out).is_empty() { @listed() == (old self).listed() + out }
+
   if not @stripper.has_room(chunk, []) { panic("no capture has 64 PiB") }
 
+  prove @seen.size + chunk.size <= Size.largest()
   var at: Size = 0
   while at < chunk.size {
-    at += @skip_run(chunk[at..])
+    invariant at <= chunk.size and @kinds == old @kinds
+    invariant @seen == old @seen + chunk[..at] and @is_in_step()
+    invariant if (old out).is_empty() { @listed() == (old self).listed() + out }
+
+    at += @take_run(chunk[at..])
     if at == chunk.size { break }
+    spec earlier = self
     @advance(chunk[at], edit out)
+    prove @listed()
+      == earlier.listed() + listing.of(pieces.ended_by(earlier.seen, chunk[at]), @kinds)
     at += 1
   }
 }
 
 // Adds the row of the sequence that's cut off, if there's one. The capture has to end here.
 pub fn Lister.finish(self, edit out: Text) {
+  proved require @is_in_step()
+  claim out == old out + listing.of(pieces.cut_off_in(@seen), @kinds)
+
+  proof pieces.unfinished_is_last(@seen)
   start = @stripper.cut_off_at() else return
+  spec piece = pieces.piece_at(@seen, [], :cut)
+  proof rows.start_is_enough(
+    piece.offset,
+    piece.bytes.size,
+    @line,
+    @column,
+    :cut,
+    listing.content_of(piece),
+    @content(:cut),
+  )
   @write_row(:cut, start, @stripper.position, edit out)
 }

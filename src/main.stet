@@ -9,6 +9,8 @@ import io
 import system
 import ./capture
 import ./lister { Lister }
+import ./listing
+import ./pieces
 import ./relay { Failure }
 import ./report
 import ./rows { Kind }
@@ -213,11 +215,36 @@ fn print_text(path: Path?) -> Stripper {
 }
 
 // Prints the rows of each chunk as soon as it's read.
-fn print_rows(path: Path?, kinds: [Kind]) -> Stripper {
-  opened = open(path) catch e { fail Failure.read_failed(e) }
-  var input = if take opened is some(file) { file.into_reader() } else { io.stdin() }
+fn print_rows_of(edit input: io.Reader, kinds: [Kind]) -> Stripper {
+  proved require input.position() == 0 and input.end == system.no_limit
+  proved require input.buffered().is_empty()
+
+  spec name = (old input).name
+  claim every contents: List<u8> {
+    if succeeds and io.holds(name, contents) {
+      io.printed() == listing.of(pieces.all_in(contents), kinds) and result.has_read(contents)
+    }
+  }
+
+  claim if fails { io.Reader.fill failed _ or io.write_stdout failed _ }
+
+  // A read that fails leaves just the rows of the pieces that ended before it.
+  claim every contents: List<u8> {
+    if fails :read_failed(_) and io.holds(name, contents) {
+      input.position() <= contents.size
+        and io.printed() == listing.of(pieces.ended_in(contents[..input.position()]), kinds)
+    }
+  }
+
   var lister = Lister(kinds), out = ""
   loop {
+    invariant input.name == name and input.end == system.no_limit and input.buffered().is_empty()
+    invariant lister.kinds == kinds and lister.is_in_step() and io.printed() == lister.listed()
+    invariant lister.seen.size == input.position()
+    invariant every contents: List<u8> {
+      if io.holds(name, contents) { lister.seen.is_prefix_of(contents) }
+    }
+
     size = input.fill(1) catch e { fail Failure.read_failed(e) }
     out.clear()
     if size == 0 { lister.finish(edit out) } else { lister.feed(input.buffered(), edit out) }
@@ -227,8 +254,27 @@ fn print_rows(path: Path?, kinds: [Kind]) -> Stripper {
   }
 }
 
+// The list is made on one core, however large the capture is.
+fn print_rows(path: Path?, kinds: [Kind]) -> Stripper {
+  claim never uses files except [files.read]
+  claim if fails { open failed _ or print_rows_of failed _ }
+  claim every contents: List<u8> {
+    if succeeds and is_capture(path, contents) {
+      io.printed() == listing.of(pieces.all_in(contents), kinds) and result.has_read(contents)
+    }
+  }
+
+  opened = open(path) catch e { fail Failure.read_failed(e) }
+  var input = if take opened is some(file) { file.into_reader() } else { io.stdin() }
+  print_rows_of(edit input, kinds)
+}
+
 // Returns none if the text is wanted.
 fn kinds_to_list(options: Options) -> List<Kind>? {
+  claim if succeeds { (result is none) == options.list.is_empty() }
+  claim if succeeds and result is some(kinds) { rows.parse_kinds returned kinds }
+  claim fails == (rows.parse_kinds failed _)
+
   if options.list.is_empty() { return none }
   rows.parse_kinds(options.list.join(",")) catch e {
     allowed = system.unquoted_line(Kind.all.map(kind => kind.name).join(", "))
@@ -280,8 +326,9 @@ fn main() -> u8 {
     or cli.read<Options> failed _
     or kinds_to_list failed _
     or (is_own_output returned true and result == 2)
-  claim before run(options, _) {
-    any cli.read<Options>(_, _, _, _, _) returned given { identical(given, options) }
+  claim before run(options, kinds) {
+    (any cli.read<Options>(_, _, _, _, _) returned given { identical(given, options) })
+      and any kinds_to_list(asked) returned found { identical(asked, options) and found == kinds }
   }
 
   claim every run(_, _) returned code { result == code }

@@ -124,6 +124,25 @@ pub proof fn unfinished_is_last(input: [u8]) {
   if not input.is_empty() { unfinished_is_last(input[..input.size - 1]) }
 }
 
+// A run ends no piece. It goes into the text, or else into the unfinished piece.
+pub proof fn run_ends_none(before: [u8], run: [u8]) {
+  spec mode = mode_after(:text, before)
+
+  require capture.is_run(mode, run)
+
+  claim ended_in(before + run) == ended_in(before)
+  claim text_of(before + run) == text_of(before) + if mode is :text { run } else { [] }
+  claim unfinished(before + run) == unfinished(before) + if mode is :text { [] } else { run }
+  claim if mode is :payload(remaining) {
+    mode_after(:text, before + run) is :payload(left) and left == remaining - run.size
+  } else {
+    mode_after(:text, before + run) == mode
+  }
+
+  unfinished_is_last(before)
+  if not run.is_empty() { run_ends_none(before, run[..run.size - 1]) }
+}
+
 proof fn ended_ones_account(input: [u8]) {
   claim without(input[..input.size - unfinished(input).size], ended_in(input))
     == some(text_of(input))

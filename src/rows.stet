@@ -127,6 +127,20 @@ proof fn field_is_plain(number: Int) {
   claim is_printable(signed_decimal(number)) and tabs_in(field(number)) == 1
 }
 
+pub proof fn start_is_enough(
+  offset: Int,
+  size: Int,
+  line: Int,
+  column: Int,
+  kind: Kind,
+  content: [u8],
+  start: [u8],
+) {
+  require start.is_prefix_of(content), start.size == content.size or start.size > 200
+  claim spelled(offset, size, line, column, kind, start)
+    == spelled(offset, size, line, column, kind, content)
+}
+
 pub fn Row.write(self, edit out: Text) {
   claim out == old out + spelled(@offset, @size, @line, @column, @kind, @content)
 
