@@ -3,7 +3,7 @@
 import ./capture
 import ./listing
 import ./machine
-import ./pieces { Piece }
+import ./pieces
 import ./rows { Kind, Row, max_shown }
 import ./stripper { Stripper, reads_on }
 
@@ -54,6 +54,7 @@ pub fn Lister.new(take kinds: List<Kind>) -> Lister {
   Lister { kinds }
 }
 
+// As much of the unfinished piece's content as has been kept, if it's of this kind.
 spec fn Lister.content(self, kind: Kind) -> [u8] {
   match kind {
     :cursor | :colour | :title => @head[min(2, @head.size)..]
@@ -87,6 +88,7 @@ fn Lister.write_row(self, kind: Kind, start: Size, end: Size, edit out: Text) {
   )
 }
 
+// Reads one byte, and writes the row of any piece that it ends.
 inline fn Lister.advance(edit self, byte: u8, edit out: Text) {
   proved require @is_in_step() and @seen.size < Size.largest()
   claim @kinds == old @kinds and @seen == old @seen + [byte] and @is_in_step()
@@ -101,17 +103,7 @@ inline fn Lister.advance(edit self, byte: u8, edit out: Text) {
   prove @stripper.mode == capture.mode_after(:text, @seen)
   if @stripper.mode is :payload(_) and @payload.size <= max_shown { @payload.push(byte) }
 
-  proof if ended.first() is some(piece) {
-    rows.start_is_enough(
-      piece.offset,
-      piece.bytes.size,
-      @line,
-      @column,
-      piece.kind,
-      listing.content_of(piece),
-      @content(piece.kind),
-    )
-  }
+  proof if ended.first() is some(piece) { listing.start_is_enough(piece, @content(piece.kind)) }
 
   match step.ending {
     none => {}
@@ -188,19 +180,14 @@ pub fn Lister.feed(edit self, chunk: [u8], edit out: Text) {
 
   if not @stripper.has_room(chunk, []) { panic("no capture has 64 PiB") }
 
-  prove @seen.size + chunk.size <= Size.largest()
   var at: Size = 0
   while at < chunk.size {
-    invariant at <= chunk.size and @kinds == old @kinds
+    // This is why it doesn't matter where a chunk ends.
     invariant @seen == old @seen + chunk[..at] and @is_in_step()
-    invariant if (old out).is_empty() { @listed() == (old self).listed() + out }
 
     at += @take_run(chunk[at..])
     if at == chunk.size { break }
-    spec earlier = self
     @advance(chunk[at], edit out)
-    prove @listed()
-      == earlier.listed() + listing.of(pieces.ended_by(earlier.seen, chunk[at]), @kinds)
     at += 1
   }
 }
@@ -212,15 +199,6 @@ pub fn Lister.finish(self, edit out: Text) {
 
   proof pieces.unfinished_is_last(@seen)
   start = @stripper.cut_off_at() else return
-  spec piece = pieces.piece_at(@seen, [], :cut)
-  proof rows.start_is_enough(
-    piece.offset,
-    piece.bytes.size,
-    @line,
-    @column,
-    :cut,
-    listing.content_of(piece),
-    @content(:cut),
-  )
+  proof listing.start_is_enough(pieces.piece_at(@seen, [], :cut), @content(:cut))
   @write_row(:cut, start, @stripper.position, edit out)
 }

@@ -45,11 +45,23 @@ pub spec fn after_colon(bytes: [u8]) -> [u8] {
   if before.has(':') { after_colon(before) + [last] } else { [] }
 }
 
-pub proof fn column_moves(text: [u8], run: [u8], kept: Int) {
-  require 0 <= kept <= run.size, every i in kept..run.size { run[i] != '\n' }
-  claim column_after(text + run) == column_after(text + run[..kept]) + run.size - kept
+// A row doesn't depend on the content after its first 201 bytes.
+pub proof fn start_is_enough(piece: Piece, start: [u8]) {
+  require start.is_prefix_of(content_of(piece))
+  require start.size == content_of(piece).size or start.size > 200
 
-  if kept < run.size { column_moves(text, run[..run.size - 1], kept) }
+  spec line = line_after(piece.text_before)
+  spec column = column_after(piece.text_before)
+  claim row_of(piece)
+    == rows.spelled(piece.offset, piece.bytes.size, line, column, piece.kind, start)
+}
+
+// Each byte after the last line feed moves the column by one.
+pub proof fn column_moves(text: [u8], run: [u8], from: Int) {
+  require 0 <= from <= run.size, every i in from..run.size { run[i] != '\n' }
+  claim column_after(text + run) == column_after(text + run[..from]) + run.size - from
+
+  if from < run.size { column_moves(text, run[..run.size - 1], from) }
 }
 
 pub proof fn payload_grows(bytes: [u8], run: [u8]) {

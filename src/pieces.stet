@@ -6,7 +6,7 @@ import ./rows { Kind }
 
 pub spec data Piece { offset: Int, bytes: List<u8>, kind: Kind, text_before: List<u8> }
 
-// The bytes of the sequence that the capture ends in, or none if it ends outside any.
+// The bytes of the sequence that the capture ends in, which are empty if it ends outside any.
 pub spec fn unfinished(input: [u8]) -> [u8] {
   claim result.size <= input.size
 
@@ -91,19 +91,17 @@ pub proof fn account_for_all(input: [u8]) {
   claim without(input, all_in(input)) == some(text_of(input))
 
   ended_ones_account(input)
-  unfinished_is_last(input)
 }
 
 pub proof fn are_in_the_capture(input: [u8]) {
   claim every piece in all_in(input) { piece.is_in(input) }
 
-  unfinished_is_last(input)
-  if not input.is_empty() {
-    are_in_the_capture(input[..input.size - 1])
-    unfinished_is_last(input[..input.size - 1])
-  }
+  if not input.is_empty() { are_in_the_capture(input[..input.size - 1]) }
 }
 
+// The rest are lemmas.
+
+// The unfinished sequence is the capture's end, has added no text, and has the shape of its mode.
 pub proof fn unfinished_is_last(input: [u8]) {
   spec part = unfinished(input)
   spec start = input.size - part.size
@@ -139,7 +137,6 @@ pub proof fn run_ends_none(before: [u8], run: [u8]) {
     mode_after(:text, before + run) == mode
   }
 
-  unfinished_is_last(before)
   if not run.is_empty() { run_ends_none(before, run[..run.size - 1]) }
 }
 

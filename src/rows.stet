@@ -106,7 +106,6 @@ pub proof fn cannot_be_forged(
   claim row.last() == '\n' and tabs_in(row) == 5
   claim every byte in row[..row.size - 1] { byte == '\t' or 0x20 <= byte <= 0x7e }
 
-  prove is_printable(escaped(content))
   prove is_printable(escaped(content[..min(200, content.size)]))
   prove is_printable(shown(content))
   prove is_printable(name_of(kind))
@@ -127,20 +126,6 @@ proof fn field_is_plain(number: Int) {
   claim is_printable(signed_decimal(number)) and tabs_in(field(number)) == 1
 }
 
-pub proof fn start_is_enough(
-  offset: Int,
-  size: Int,
-  line: Int,
-  column: Int,
-  kind: Kind,
-  content: [u8],
-  start: [u8],
-) {
-  require start.is_prefix_of(content), start.size == content.size or start.size > 200
-  claim spelled(offset, size, line, column, kind, start)
-    == spelled(offset, size, line, column, kind, content)
-}
-
 pub fn Row.write(self, edit out: Text) {
   claim out == old out + spelled(@offset, @size, @line, @column, @kind, @content)
 
@@ -153,9 +138,7 @@ pub fn Row.write(self, edit out: Text) {
 fn escape(bytes: [u8], edit out: Text) {
   claim out == old out + escaped(bytes)
 
-  for at, byte in bytes {
-    invariant out == old out + escaped(bytes[..at])
-
+  for byte in bytes {
     if byte == '\\' {
       out.add(`\\`)
     } else if ' ' <= byte <= '~' {
