@@ -106,6 +106,16 @@ A row has six fields, with tabs between them:
   they've reported it.
 - It changes no file but its output.
 
+**Of the list** (src/pieces.stet, src/listing.stet, src/rows.stet), for a capture of any size that
+doesn't change as it's read:
+- It's exactly one row for each piece of the chosen kinds, in order and with the fields above,
+  however the reads are split, unless a read or a write fails. A read that fails leaves just the
+  rows of the pieces that ended before it.
+- The pieces never overlap, and cutting them all out of the capture leaves exactly the text.
+- Each class has as many pieces as its count, and so do the broken sequences. The report and the
+  exit code are the same as above, whichever kinds are chosen.
+- Whatever a piece holds, its row is one line of six fields, and no field has a control byte.
+
 **Of each core, on a large capture** (src/relay.stet):
 - Whatever it prints is the machine's text for one chunk, going on from the state that it was
   handed, and it hands on the machine's state after that chunk.
@@ -127,12 +137,14 @@ also rely on the claims of Stet's standard library, including those for its vect
   it. src/relay.tests tries this in many schedules, and test/cores.sh and test/pipes.sh try it on
   the built program.
 - That a file's size is found rightly, and so which captures count as large.
-- That a capture which is also the output is refused (test/own_output.sh).
+- That a capture which is also the output is refused (test/own_output.sh, test/list.sh).
 - Parsing the options, telling a failed read from a failed write, and the messages for those.
+- That a row doesn't wait for later input, and that only the start of a long piece is kept.
 - That guesses are mostly right, and that blocks do most of the work. Only speed depends on these.
-- A capture of more than 4 GiB, through the built program (test/large.sh).
+- A capture of more than 4 GiB, through the built program (test/large.sh, test/list.sh).
 
-Tests also compare the text, the counts and the offsets with a separate parser (src/model.tests).
+Tests also compare the text, the counts, the offsets and the list with a separate parser
+(src/model.tests).
 
 ## How the proof of the fast code fits together
 None of these files' code runs.
@@ -161,6 +173,9 @@ with `--counts` and discarding the text, on four cores with AVX-512.
 A file of 4 MiB or more is stripped on up to eight cores, which take about 0.5 MB each. Other
 standard input gets up to two after its first 4 MiB. `STET_CORES=1` keeps it to one, which can be
 faster if every core is already busy.
+
+`--list` uses one core. That capture has 283 million pieces, and takes 18 s and 2.5 MB with
+`--list all`, or 10 s with `--list broken`. One with a piece in every byte takes about 4 MB.
 
     stet build bench/main.stet -o tmp/bench && tmp/bench
 
