@@ -1,13 +1,19 @@
 # Notes
 
 ## Open questions about the spec
-None.
+- **May `--drop-nul` put a sequence into the output?** `ESC NUL T x BEL` is text, since a NUL isn't a
+  letter, but without its NUL it's a title. The ticket asks for every NUL to go and every other byte
+  to stay, and rule 4 says that no sequence is left. For now rule 4 wins, so one NUL stays on just
+  those inputs (see below), and `grep` will still call that output binary.
 
 ## Rules that must always hold
-1. I get, byte for byte, what the one-byte-at-a-time state machine gives for my capture.
+1. I get, byte for byte, what the one-byte-at-a-time state machine gives for my capture, less any
+   NULs that `--drop-nul` leaves out.
 2. Where my capture is split into chunks never changes the text, the list or the report.
-3. Bytes outside any sequence are never lost, reordered or altered.
-4. Every sequence is removed, and counted once under its class. None is left in the output.
+3. Bytes outside any sequence are never lost, reordered or altered. `--drop-nul` takes out nothing
+   but NULs, and nothing takes their place.
+4. Every sequence is removed, and counted once under its class. None is left in the output, and
+   dropping NULs never makes one there.
 5. A sequence that's cut off at the end of the file is dropped and reported, and never shown as text.
 6. I never lose a line break, unless it's in a blob's payload.
 7. Exit code 0 or 1 means that all of the text or the list, and all of the report, was written.
@@ -17,6 +23,7 @@ None.
 10. The list agrees with the report: each class has as many rows as its count, and so do the broken
     sequences.
 11. Whatever a capture holds, it can't forge a row or a field, or put a control byte into a field.
+12. The report and the exit code for my capture are the same with `--drop-nul` as without it.
 
 ## Other rules
 - A capture is bytes. It needn't be UTF-8, and line endings aren't converted.
@@ -26,6 +33,9 @@ None.
 - A broken sequence has only ended once the byte that breaks it is read, so its row waits for that.
 - If `--list` is given more than once, the kinds add up. Their names are in lower case, with no
   spaces around them.
+- `--drop-nul` leaves one NUL after an ESC that would otherwise be followed by a letter, by another
+  ESC or by the end of the output, even if a failed read is what ends it. The ESC is printed at once,
+  and the NUL when what follows is known.
 - A file is read up to the size that it had at the start. If it becomes shorter, that's a failed
   read. But standard input that's been partly read, or is open for writing too, is read like a pipe:
   up to wherever it turns out to end.
