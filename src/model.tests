@@ -65,6 +65,19 @@ pub fn strip(capture: [u8]) -> Outcome {
   outcome
 }
 
+// Returns what `--drop-nul` should print for this text. It drops every NUL, and then puts one back
+// wherever the parser finds that a sequence has been made.
+pub fn without_padding(text: [u8]) -> List<u8> {
+  rest = text.filter(byte => byte != 0)
+  var out = List<u8>()
+  for at, byte in rest {
+    out.push(byte)
+    if parse(rest[at..]) is not none { out.push(0) }
+  }
+
+  out
+}
+
 // Returns what `--list` should print, for the kinds with these names.
 pub fn list(capture: [u8], kinds: [Str]) -> Text {
   var listing = "", at = 0, line = 1, column = 1
@@ -169,6 +182,18 @@ pub fn session(seed: u32, size: Int) -> List<u8> {
         else => :sequence(u8(rng.below(2)), u8(rng.below(8)))
       },
     ]))
+  }
+
+  capture
+}
+
+// Returns a session with padding in its text and its sequences, and after stray introducers.
+pub fn padded_session(seed: u32, size: Int) -> List<u8> {
+  var rng = random.new(seed), capture = List<u8>()
+  for byte in session(seed, size) {
+    capture.push(byte)
+    if rng.below(100) == 0 { capture.push(0x1b) }
+    if rng.below(10) == 0 { capture.grow_by(1 + rng.below(3), 0) }
   }
 
   capture
