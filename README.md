@@ -13,9 +13,9 @@ That prints `$ make ok`, and on standard error:
     blob 1
     other 0
 
-`seqstrip [--counts] [--list KINDS] [FILE]` reads standard input if FILE is missing or is `-`. It
-can't strip a capture in place, and refuses to run if its output is redirected to the capture's own
-file.
+`seqstrip [--counts] [--drop-nul | --list KINDS] [FILE]` reads standard input if FILE is missing or
+is `-`. It can't strip a capture in place, and refuses to run if its output is redirected to the
+capture's own file.
 
 | Exit code | Meaning |
 |-|-|
@@ -40,6 +40,15 @@ value. An ESC that's followed by neither a letter nor another ESC is ordinary te
 A sequence is *broken* if it meets a byte that can't continue it, such as a line break in its
 parameters. It's dropped up to that byte. A sequence that's broken, or cut off by the end of the
 capture, is always reported on standard error, with its offset in bytes from 0.
+
+## Leaving out NUL padding
+`--drop-nul` leaves NULs (0x00) out of the text, such as those that serial consoles and telnet pad
+it with. Every other byte stays. Sequences are found first, with the NULs still in place, so
+standard error and the exit code are as they'd be without it. It can't be used with `--list`.
+
+There's one exception, so that the output never holds a sequence. `ESC NUL T x BEL` is text, but
+without its NUL it would be a title. So one NUL stays after an ESC that would otherwise be followed
+by a letter, by another ESC or by the end of the output.
 
 ## Listing what was removed
 `--list KINDS` prints, in place of the text, a row for each removed piece of those kinds, in the

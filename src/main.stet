@@ -1,4 +1,4 @@
-// seqstrip [--counts] [--list KINDS] [FILE]
+// seqstrip [--counts] [--drop-nul | --list KINDS] [FILE]
 //
 // Copies a terminal capture to standard output, without its control sequences, or lists those.
 must only panic explicitly
@@ -11,6 +11,7 @@ import ./capture
 import ./lister { Lister }
 import ./listing
 import ./pieces
+import ./printer { Printer }
 import ./relay { Failure }
 import ./report
 import ./rows { Kind }
@@ -30,14 +31,17 @@ const max_pipe_cores = 2
 data Options {
   file: cli.FileOrDash?,  // the capture, or standard input if there's none
   counts: Bool,           // report how many sequences of each class were removed
+  drop_nul: Bool,         // leave NUL padding out of the text
 
   // list the removed pieces of these kinds, in place of the text. Join any of
   // cursor, colour, title, blob, other, broken, cut and all with commas
   list: List<Text>,
 }
+  where not drop_nul or list.is_empty(),
+    "--drop-nul can't be used with --list, which prints no text"
 
 Options is cli.Cli {
-  file as "FILE", counts as "-c --counts", list as "--list KINDS"
+  file as "FILE", counts as "-c --counts", drop_nul as "--drop-nul", list as "--list KINDS"
 }
 
 // True if the text that's been printed, and all that `stripper` holds, are those of these bytes.
@@ -59,7 +63,11 @@ spec fn is_capture(path: Path?, contents: [u8]) -> Bool {
 
 // Prints the text of each chunk as soon as it's read, until the input ends or it has read at least
 // `enough` bytes.
-fn print_chunks(edit input: io.Reader, enough: Int = Int.max_value()) -> Stripper {
+fn print_chunks(
+  edit input: io.Reader,
+  edit printer: Printer,
+  enough: Int = Int.max_value(),
+) -> Stripper {
   proved require input.position() == 0 and input.end == system.no_limit
   proved require input.buffered().is_empty()
 
@@ -117,7 +125,7 @@ fn print_chunks(edit input: io.Reader, enough: Int = Int.max_value()) -> Strippe
     }
 
     input.skip(size)
-    io.write_stdout(text) catch e { fail Failure.write_failed(e) }
+    printer.print(text) catch e { fail Failure.write_failed(e) }
   }
 
   stripper
@@ -133,7 +141,7 @@ type Work = finished(Stripper) | whole_file(io.File, size: Size) | rest_of_stdin
 
 // Prints the text on one core, unless the capture is large. Standard input has no size, so that's
 // printed until it turns out to be.
-fn start(path: Path?) -> Work {
+fn start(path: Path?, edit printer: Printer) -> Work {
   claim never uses files except [files.read]
 
   // It turns no capture down.
@@ -157,7 +165,7 @@ fn start(path: Path?) -> Work {
   opened = open(path) catch e { fail Failure.read_failed(e) }
   file = take opened else {
     var input = io.stdin()
-    stripper = print_chunks(edit input, large_size)
+    stripper = print_chunks(edit input, edit printer, large_size)
     return if stripper.position < large_size {
       :finished(stripper)
     } else {
@@ -171,47 +179,68 @@ fn start(path: Path?) -> Work {
   }
 
   var input = file.into_reader()
-  :finished(print_chunks(edit input))
+  :finished(print_chunks(edit input, edit printer))
 }
 
-fn print_text(path: Path?) -> Stripper {
+fn print_all_chunks(path: Path?, edit printer: Printer) -> Stripper {
   claim never uses files except [files.read]
 
   // If `start` finishes, nothing else is printed, and its answer is the one that's reported.
   claim never uses Stdout except [start, relay.print_file, relay.print_rest_of_stdin]
   claim start.calls.size == 1
-  claim before start(given) { identical(given, path) }
-  claim before relay.print_file(_, size, _, _) {
-    any start(_) returned :whole_file(_, found) { size == found }
+  claim before start(given, _) { identical(given, path) }
+  claim before relay.print_file(_, size, _, _, _) {
+    any start(_, _) returned :whole_file(_, found) { size == found }
   }
 
-  claim before relay.print_rest_of_stdin(stripper, _, _) {
-    any start(_) returned :rest_of_stdin(found) { stripper == found }
+  claim before relay.print_rest_of_stdin(stripper, _, _, _) {
+    any start(_, _) returned :rest_of_stdin(found) { stripper == found }
   }
 
-  claim every start(_) returned work {
+  claim every start(_, _) returned work {
     if work is :finished(stripper) { succeeds and result == stripper }
   }
 
   // Otherwise the answer is the cores'. A failure is never taken for an answer.
   claim if succeeds {
-    (any start(_) returned :finished(stripper) { result == stripper })
+    (any start(_, _) returned :finished(stripper) { result == stripper })
       or relay.print_file returned result
       or relay.print_rest_of_stdin returned result
   }
 
-  match start(path) {
+  match start(path, edit printer) {
     :finished(stripper) => stripper
-    :whole_file(file, size) =>
-      relay.print_file(file, size, file_chunk_size, min(cores.count(), max_file_cores))
+    :whole_file(file, size) => relay.print_file(
+      file,
+      size,
+      edit printer,
+      file_chunk_size,
+      min(cores.count(), max_file_cores),
+    )
 
     // One core is left for the pipe's writer.
     :rest_of_stdin(stripper) => relay.print_rest_of_stdin(
       stripper,
+      edit printer,
       pipe_chunk_size,
       (cores.count() - 1).clamp(1, max_pipe_cores),
     )
   }
+}
+
+fn print_text(path: Path?, drops_nul: Bool) -> Stripper {
+  var printer = Printer(drops_nul)
+  stripper = print_all_chunks(path, edit printer) catch failure {
+    // A read that fails ends the text too.
+    if failure is :read_failed(_) {
+      printer.finish() catch e { fail Failure.write_failed(e) }
+    }
+
+    fail failure
+  }
+
+  printer.finish() catch e { fail Failure.write_failed(e) }
+  stripper
 }
 
 // Prints the rows of each chunk as soon as it's read.
@@ -289,7 +318,10 @@ fn run(options: Options, kinds: List<Kind>?) -> u8 {
   claim print_text.calls.size == Int(kinds is none)
   claim print_rows.calls.size == Int(kinds is not none)
   claim report.print.calls.size == Int(print_text returned _ or print_rows returned _)
-  claim before print_text(path) { identical(path, options.file?.path()) }
+  claim before print_text(path, drops_nul) {
+    identical(path, options.file?.path()) and drops_nul == options.drop_nul
+  }
+
   claim before print_rows(path, chosen) {
     identical(path, options.file?.path()) and kinds is some(given) and chosen == given
   }
@@ -304,7 +336,12 @@ fn run(options: Options, kinds: List<Kind>?) -> u8 {
   claim if succeeds { report.is_delivered() }
 
   file = options.file?.path()
-  stripper = if kinds is some(wanted) { print_rows(file, wanted) } else { print_text(file) }
+  stripper = if kinds is some(wanted) {
+    print_rows(file, wanted)
+  } else {
+    print_text(file, options.drop_nul)
+  }
+
   report.print(stripper, options.counts) catch e { fail Failure.write_failed(e) }
 }
 

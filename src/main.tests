@@ -231,8 +231,90 @@ test "--list fails as the text does, for a missing file or a reader that has lef
   })
 }
 
+test "--drop-nul leaves padding out of the text, which otherwise keeps it" with scenarios {
+  with_tool(() => {
+    input = "login: \x00\x00\x00ann\r\x00\n\x1bC32\x07\x00\x00$ su\x00do ls\r\n"
+    expect run_command("--drop-nul", input: input)
+      == CommandResult { stdout: "login: ann\r\n$ sudo ls\r\n" }
+    expect run_command("", input: input)
+      == CommandResult { stdout: "login: \x00\x00\x00ann\r\x00\n\x00\x00$ su\x00do ls\r\n" }
+    expect run_command("--drop-nul", input: "\x00\x00\x00\x00") == CommandResult {}
+  })
+}
+
+test "--drop-nul keeps other control bytes" with scenarios {
+  with_tool(() => {
+    expect run_command("--drop-nul", input: "a\x08\x00\x07\t\x01\x00\x7f café\x00\r\n\x00\n\x00")
+      == CommandResult { stdout: "a\x08\x07\t\x01\x7f café\r\n\n" }
+  })
+}
+
+test "--drop-nul still takes a NUL for a parameter, or for part of a payload" with scenarios {
+  with_tool(() => {
+    write_file("serial.cap", "\x1bTa\x00b\x07\x1bB4:a\x00\x00bc\x00d\n")
+    expect run_command("--counts --drop-nul serial.cap")
+      == CommandResult { stdout: "cd\n", stderr: "cursor 0\ncolour 0\ntitle 1\nblob 1\nother 0\n" }
+  })
+}
+
+test "--drop-nul reports damage at the capture's own offsets" with scenarios {
+  with_tool(() => {
+    expect run_command("--drop-nul -", input: "\x00\x00x\x1bB1\x002:ab\n") == CommandResult {
+      exit_code: 1,
+      stdout: "x2:ab\n",
+      stderr: "seqstrip: dropped 1 broken sequence, the first at offset 3\n",
+    }
+
+    expect run_command("--drop-nul", input: "a\x00\x00b\x1bTx\x00\x00") == CommandResult {
+      exit_code: 1,
+      stdout: "ab",
+      stderr: "seqstrip: dropped a sequence cut off at the end: 5 bytes from offset 4\n",
+    }
+  })
+}
+
+test "--drop-nul makes no sequence, even of text that's brought together" with scenarios {
+  with_tool(() => {
+    input = "\x1b\x00\x00Tforged\x07 \x1b\x00\x1bC1\x07B9: \x1b\x00[0m \x1b\x00\x00"
+    expect run_command("--drop-nul", input: input)
+      == CommandResult { stdout: "\x1b\x00Tforged\x07 \x1b\x00B9: \x1b[0m \x1b\x00" }
+  })
+}
+
+test "--drop-nul prints text as it arrives" with scenarios {
+  with_tool(() => {
+    process = start_command("--drop-nul")
+    var text = ""
+    for (typed, shown) in [("su\x00", "su"), ("do\x1b\x00", "do\x1b"), ("T\x1b\x00", "\x00T\x1b")] {
+      process.type_text(typed)
+      text.add(shown)
+      expect becomes_true(1s, () => process.stdout() == text)
+    }
+
+    process.type_text("[")
+    process.close_input()
+    expect process.wait_for_exit(1m) == 0
+    expect process.stdout() == text + "["
+  })
+}
+
+test "--drop-nul can't be used with --list" with scenarios {
+  with_tool(() => {
+    for arguments in ["--drop-nul --list all", "--list title --drop-nul"] {
+      expect run_command(arguments, input: "a\x00\x1bTx\x07\n") == CommandResult {
+        exit_code: 2,
+        stderr: "seqstrip: --drop-nul can't be used with --list, which prints no text (see --help)\n",
+      }
+    }
+  })
+}
+
+test "--help gives --drop-nul" with scenarios {
+  with_tool(() => { expect run_command("--help").stdout.contains("--drop-nul") })
+}
+
 // Gives this input a byte at a time, and then fails.
-type FailingStdin { input: List<u8> }
+locked type FailingStdin { input: List<u8> }
 
 FailingStdin is Stdin {
   fn read_into(edit self, edit into: [u8]) -> Stdin.read_into {
@@ -251,4 +333,11 @@ test "a read that fails leaves the rows before it, and no cut row"
       Stdout, Console = FakeStdout.new() {
   expect print_rows(none, Kind.all) fails :read_failed(_)
   expect Stdout.out == table_of(["1|4|1|2|colour|1"])
+}
+
+test "with --drop-nul, a read that fails leaves the text before it, and no bare introducer"
+    with Stdin = FailingStdin { input: "a\x00b\x1b\x00\x00".bytes },
+      Stdout, Console = FakeStdout.new() {
+  expect print_text(none, true) fails :read_failed(_)
+  expect Stdout.out == "ab\x1b\x00"
 }

@@ -4,6 +4,7 @@
 import cores
 import io
 import system { FsError }
+import ./printer { Printer }
 import ./stripper { Guess, Stripper, guess_margin, margin }
 import ./turns { Turns }
 
@@ -16,14 +17,19 @@ type Offset = Int where 0 <= it <= 1 << 62
 locked port Reading = Turns
 locked port Printing = Turns
 
-// Holds the Stripper that has read all that's been printed. Only the core whose turn it is uses it.
-locked port Baton = Holder { get, set }
+// Holds the Stripper that has read all that's been printed, and the Printer that printed it. Only
+// the core whose turn it is uses them.
+locked port Baton = Holder { get, set, get_printer, set_printer }
 
-type Holder { stripper: Stripper }
+type Holder { stripper: Stripper, printer: Printer }
 
 fn Holder.get(self) -> Stripper { @stripper }
 
 fn Holder.set(edit self, stripper: Stripper) { @stripper = stripper }
+
+fn Holder.get_printer(self) -> Printer { @printer }
+
+fn Holder.set_printer(edit self, printer: Printer) { @printer = printer }
 
 // Prints a chunk's text, and leaves the Stripper that has read it for the next turn.
 fn pass_on(stripper: Stripper, text: [u8]) {
@@ -31,7 +37,9 @@ fn pass_on(stripper: Stripper, text: [u8]) {
   claim if succeeds { io.printed() == text }
 
   Baton.set(stripper)
-  io.write_stdout(text) catch e { fail Failure.write_failed(e) }
+  var printer = Baton.get_printer()
+  printer.print(text) catch e { fail Failure.write_failed(e) }
+  Baton.set_printer(printer)
 }
 
 // Strips and prints the chunk `buffer[margin..]`. It has to be that chunk's turn.
@@ -172,15 +180,26 @@ fn work_on_file(file: io.File, size: Size, chunk_size: ChunkSize) {
   }
 }
 
-// Prints the text of the file's first `size` bytes.
-pub fn print_file(file: io.File, size: Size, chunk_size: ChunkSize, core_count: Int) -> Stripper {
+// Prints the text of the file's first `size` bytes. Even if it fails, `printer` is left as the last
+// turn left it, since it may be holding something back.
+pub fn print_file(
+  file: io.File,
+  size: Size,
+  edit printer: Printer,
+  chunk_size: ChunkSize,
+  core_count: Int,
+) -> Stripper {
   require core_count <= 256
 
-  with Printing = Turns(), Baton = Holder { stripper: Stripper() } {
+  with Printing = Turns(), Baton = Holder { stripper: Stripper(), printer } {
     cores.each(core_count, _ => {
       work_on_file(file, size, chunk_size) catch turns.NoTurn(_) {}
-    })
+    }) catch failure {
+      printer = Baton.get_printer()
+      fail failure
+    }
 
+    printer = Baton.get_printer()
     stripper = Baton.get()
     if stripper.position != size { panic("every chunk has had its turn") }
     stripper
@@ -249,14 +268,24 @@ fn work_on_stdin(chunk_size: ChunkSize) {
 }
 
 // Prints the text of what's left of standard input, as it arrives. `stripper` has read its start.
-pub fn print_rest_of_stdin(stripper: Stripper, chunk_size: ChunkSize, core_count: Int) -> Stripper {
+// Here too, `printer` is left as the last turn left it.
+pub fn print_rest_of_stdin(
+  stripper: Stripper,
+  edit printer: Printer,
+  chunk_size: ChunkSize,
+  core_count: Int,
+) -> Stripper {
   require core_count <= 256
 
-  with Reading = Turns(), Printing = Turns(), Baton = Holder { stripper } {
+  with Reading = Turns(), Printing = Turns(), Baton = Holder { stripper, printer } {
     cores.each(core_count, _ => {
       work_on_stdin(chunk_size) catch turns.NoTurn(_) {}
-    })
+    }) catch failure {
+      printer = Baton.get_printer()
+      fail failure
+    }
 
+    printer = Baton.get_printer()
     Baton.get()
   }
 }

@@ -8,29 +8,39 @@ fn file_of(capture: [u8]) -> io.File {
   io.open("capture")
 }
 
+fn print_plain_file(file: io.File, size: Size, chunk_size: ChunkSize, core_count: Int) -> Stripper {
+  var printer = Printer(false)
+  print_file(file, size, edit printer, chunk_size, core_count)
+}
+
+fn print_plain_stdin(stripper: Stripper, chunk_size: ChunkSize, core_count: Int) -> Stripper {
+  var printer = Printer(false)
+  print_rest_of_stdin(stripper, edit printer, chunk_size, core_count)
+}
+
 test "cores print a file's text in order, however they're scheduled" (seed: u32, size: u8) {
   capture = model.session(seed, 6000)
   file = file_of(capture)
-  stripper = simulate(only: [], () => print_file(file, capture.size, 100 + 8 * Int(size), 3))
+  stripper = simulate(only: [], () => print_plain_file(file, capture.size, 100 + 8 * Int(size), 3))
   model.expect_outcome(capture, stripper, Stdout.out)
 }
 
 test "a long payload that looks like text is only guessed wrong once in each slot" {
   capture = concat(["a\x1bB30000:", "some text\n".repeat(3000), "b\x1bC1\x07c"])
-  _ = print_file(file_of(capture), capture.size, 1000, 1)
+  _ = print_plain_file(file_of(capture), capture.size, 1000, 1)
   expect Stdout.out == "abc"
   expect Disk.read_at_yielding.calls.size <= capture.size.ceil_div(1000) + 2
 }
 
 test "what's added to a file while it's read is left out" {
-  _ = print_file(file_of("one two three"), 7, 2, 3)
+  _ = print_plain_file(file_of("one two three"), 7, 2, 3)
   expect Stdout.out == "one two"
 }
 
 test "a file that has become shorter fails, after the text that it still has" {
   file = file_of("one \x1bC1\x07two")
   simulate(only: [], () => {
-    expect print_file(file, 100, each(1, 2, 4), 3) fails :read_failed(io.Error {
+    expect print_plain_file(file, 100, each(1, 2, 4), 3) fails :read_failed(io.Error {
       reason: :busy,
       ..,
     })
@@ -44,14 +54,20 @@ test "a read that fails leaves just the text before it" {
   good_reads = each(0..8)
   for _ in 0..good_reads { Disk.read_at_yielding.answer_next(:ok(1)) }
   Disk.read_at_yielding.answer_next(:failed(:other))
-  simulate(only: [], () => { expect print_file(file, 10, 1, 3) fails :read_failed(_) })
+  simulate(only: [], () => {
+    expect print_plain_file(file, 10, 1, 3) fails :read_failed(_)
+  })
+
   expect Stdout.out.size == Disk.read_at_yielding.calls[good_reads].args.at
 }
 
 test "a write that fails stops every core" {
   file = file_of("abcdefghij")
   Stdout.write_unbuffered.answer_next(:failed(:closed))
-  simulate(only: [], () => { expect print_file(file, 10, 1, 3) fails :write_failed(_) })
+  simulate(only: [], () => {
+    expect print_plain_file(file, 10, 1, 3) fails :write_failed(_)
+  })
+
   expect Stdout.write_unbuffered.calls.size == 1
 }
 
@@ -62,7 +78,7 @@ test "cores print the rest of standard input, however it's split" (seed: u32, st
   stripper.feed(capture[..start], edit text)
   for i, piece in capture[start..].chunks(700) { Stdin.after(1ms * i, piece) }
 
-  finished = simulate(only: [], () => print_rest_of_stdin(stripper, 500, 3))
+  finished = simulate(only: [], () => print_plain_stdin(stripper, 500, 3))
   model.expect_outcome(capture, finished, text + Stdout.out)
 }
 
@@ -70,8 +86,41 @@ test "standard input that fails leaves the text before it" with Stdin = FakeStdi
   Stdin.read_into.answer_next(:ok(4))
   Stdin.read_into.answer_next(:failed(:other))
   simulate(only: [], () => {
-    expect print_rest_of_stdin(Stripper(), 4, 3) fails :read_failed(_)
+    expect print_plain_stdin(Stripper(), 4, 3) fails :read_failed(_)
   })
 
   expect Stdout.out == [0, 0, 0, 0]  // An answer that a test gives leaves the buffer as it was.
+}
+
+test "cores drop a file's NULs, however they're scheduled" (seed: u32, size: u8) {
+  capture = model.padded_session(seed, 2000)
+  file = file_of(capture)
+  var printer = Printer(true)
+  stripper =
+    simulate(only: [], () => print_file(file, capture.size, edit printer, 30 + Int(size), 3))
+  printer.finish()
+
+  text = model.strip(capture).text
+  expect Stdout.out == model.without_padding(text)
+  model.expect_outcome(capture, stripper, text)
+}
+
+test "a NUL that's held back goes from core to core, and outlasts a failed read" {
+  file = file_of("\x1b\x00\x00T\x1b\x00\x00[\x1b\x00\x00")
+  var printer = Printer(true)
+  simulate(only: [], () => {
+    expect print_file(file, 100, edit printer, each(1, 2, 3), 3) fails :read_failed(_)
+  })
+
+  printer.finish()
+  expect Stdout.out == "\x1b\x00T\x1b[\x1b\x00"
+}
+
+test "cores take over a NUL that's held back from the start of standard input"
+    with Stdin = FakeStdin.new("T\x1b\x00\x00[\x1b\x00\x00") {
+  var printer = Printer(true)
+  printer.print("\x1b\x00")
+  _ = simulate(only: [], () => print_rest_of_stdin(Stripper(), edit printer, each(1, 2, 3), 3))
+  printer.finish()
+  expect Stdout.out == "\x1b\x00T\x1b[\x1b\x00"
 }
