@@ -2,7 +2,7 @@
 // block. Arithmetic on masks finds the bytes that are in sequences, and the rest are packed.
 part of stripper
 
-const block_size = 64
+pub const block_size = 64
 
 // After this many bytes with no sequence, it's quicker to look for the next introducer and copy.
 const stretch_size = 8 * block_size
@@ -10,7 +10,7 @@ const stretch_size = 8 * block_size
 // A chunk is too large for the first-level cache.
 const prefetch_distance = 1024
 
-type Block = [u8; block_size]
+pub type Block = [u8; block_size]
 
 // How much of a chunk was stripped, and what it held.
 data Taken { size: Size, text_size: Size, removed_by_class: [Int; 5] }
@@ -32,7 +32,7 @@ data Scan {
   source: ProofOnly<Source>,
 }
 
-inline fn block_at(bytes: [u8], at: Size) -> Block {
+pub inline fn block_at(bytes: [u8], at: Size) -> Block {
   proved require at + block_size <= bytes.size
   claim every k in 0..block_size { result[k] == bytes[at + k] }
 
@@ -41,7 +41,7 @@ inline fn block_at(bytes: [u8], at: Size) -> Block {
   block
 }
 
-inline fn mask_of(block: Block, byte: u8) -> u64 {
+pub inline fn mask_of(block: Block, byte: u8) -> u64 {
   claim every k in 0..block_size { has_bit(result, k) == (block[k] == byte) }
 
   masks.bitmask_x64(k => block[k] == byte)

@@ -2,7 +2,10 @@
 //
 // An introducer that's followed by a NUL is text, but it might start a sequence without that NUL.
 // So the NULs after an introducer are held back, and one is kept if it's needed to prevent that.
+import cpu/filters
+import cpu/simd512
 import ./machine { introducer }
+import ./stripper { block_at, block_size, mask_of }
 
 const nul: u8 = 0
 
@@ -23,14 +26,44 @@ fn needs_nul(mode: Mode, byte: u8) -> Bool {
 }
 
 // Filters the text's next chunk.
-pub fn drop(edit mode: Mode, text: [u8]) -> List<u8> {
-  var out = List<u8>()
-  for byte in text {
-    if needs_nul(mode, byte) { out.push(nul) }
-    if byte != nul { out.push(byte) }
-    mode = next_mode(mode, byte)
+pub simd fn drop(edit mode: Mode, text: [u8]) -> List<u8> {
+  simd512.enable()
+
+  // There's room for a NUL that was held back from the last chunk.
+  var out = List<u8>.filled(text.size + 1, 0), at: Size = 0, end: Size = 0
+  while at < text.size {
+    // A block is packed at once, unless one of its NULs might have to stay.
+    if mode is not :holding and at + block_size <= text.size {
+      block = block_at(text, at)
+      nuls = mask_of(block, nul)
+      after_introducers = (mask_of(block, introducer) <<% 1) | u64(Int(mode is :introduced))
+      if nuls & after_introducers == 0 {
+        end = filters.append_selected_u8(block, ~nuls, edit out, end)
+        mode = if block[block_size - 1] == introducer { :introduced } else { :plain }
+        at += block_size
+        continue
+      }
+    }
+
+    stop = min(at + block_size, text.size)
+    while at < stop {
+      byte = text[at]
+      if needs_nul(mode, byte) {
+        out[end] = nul
+        end += 1
+      }
+
+      if byte != nul {
+        out[end] = byte
+        end += 1
+      }
+
+      mode = next_mode(mode, byte)
+      at += 1
+    }
   }
 
+  out.truncate(end)
   out
 }
 

@@ -41,6 +41,15 @@ test "it matches the model on every short capture of the bytes that matter" {
   }
 }
 
+test "it matches the model with padding at each place in a block" {
+  middle = each("_", "<_T", "<_[", "<[_T", "<__<_", "<{"_".repeat(2 * block_size)}T")
+  chunk_size = each(block_size, 1000)
+  for gap in 0..=2 * block_size {
+    text = bytes_of("{"a".repeat(gap)}{middle}{"b".repeat(2 * block_size)}")
+    expect filtered(text, chunk_size) == model.without_padding(text)
+  }
+}
+
 test "it matches the model, and leaves nothing to strip" (seed: u32, chunk_size: u8) {
   text = model.strip(model.padded_session(seed, 3000)).text
   out = filtered(text, 1 + 4 * Int(chunk_size))
