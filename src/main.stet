@@ -11,7 +11,7 @@ import ./capture
 import ./lister { Lister }
 import ./listing
 import ./pieces
-import ./printer { Printer }
+import ./printer { Printer, prints_on }
 import ./relay { Failure }
 import ./report
 import ./rows { Kind }
@@ -44,9 +44,11 @@ Options is cli.Cli {
   file as "FILE", counts as "-c --counts", drop_nul as "--drop-nul", list as "--list KINDS"
 }
 
-// True if the text that's been printed, and all that `stripper` holds, are those of these bytes.
-spec fn has_printed(bytes: [u8], stripper: Stripper) -> Bool {
-  io.printed() == capture.text_of(bytes) and stripper.has_read(bytes)
+// True if all that's been printed is what `first` makes of these bytes' text, and that has left it
+// as `printer`.
+spec fn has_printed(bytes: [u8], first: Printer, printer: Printer) -> Bool {
+  text = capture.text_of(bytes)
+  io.printed() == first.output_for(text) and printer == first.after(text)
 }
 
 // True if every read of the capture has agreed with `contents`.
@@ -75,7 +77,8 @@ fn print_chunks(
   claim every contents: List<u8> {
     if succeeds and io.holds(name, contents) {
       min(enough, contents.size) <= result.position <= contents.size
-        and has_printed(contents[..result.position], result)
+        and has_printed(contents[..result.position], old printer, printer)
+        and result.has_read(contents[..result.position])
     }
   }
 
@@ -88,7 +91,7 @@ fn print_chunks(
   claim every contents: List<u8> {
     if fails :read_failed(_) and io.holds(name, contents) {
       input.position() <= contents.size
-        and io.printed() == capture.text_of(contents[..input.position()])
+        and has_printed(contents[..input.position()], old printer, printer)
     }
   }
 
@@ -98,7 +101,9 @@ fn print_chunks(
     invariant stripper.position == input.position() and input.buffered().is_empty()
     invariant every contents: List<u8> {
       if io.holds(name, contents) {
-        stripper.position <= contents.size and has_printed(contents[..stripper.position], stripper)
+        stripper.position <= contents.size
+          and has_printed(contents[..stripper.position], old printer, printer)
+          and stripper.has_read(contents[..stripper.position])
       }
     }
 
@@ -121,6 +126,19 @@ fn print_chunks(
     } by {
       if io.holds(name, contents) {
         reads_on(earlier, stripper, contents[..earlier.position], chunk, text)
+      }
+    }
+
+    prove every contents: List<u8> {
+      if io.holds(name, contents) {
+        printer.after(text) == (old printer).after(capture.text_of(contents[..stripper.position]))
+          and (old printer).output_for(capture.text_of(contents[..stripper.position]))
+            == (old printer).output_for(capture.text_of(contents[..earlier.position]))
+              + printer.output_for(text)
+      }
+    } by {
+      if io.holds(name, contents) {
+        prints_on(old printer, capture.text_of(contents[..earlier.position]), text)
       }
     }
 
@@ -153,11 +171,13 @@ fn start(path: Path?, edit printer: Printer) -> Work {
   claim every contents: List<u8> {
     if succeeds and is_capture(path, contents) {
       match result {
-        :finished(stripper) => has_printed(contents, stripper)
-        :whole_file(_, size) => size >= large_size and io.printed() == []
+        :finished(stripper) =>
+          has_printed(contents, old printer, printer) and stripper.has_read(contents)
+        :whole_file(_, size) => size >= large_size and io.printed() == [] and printer == old printer
         :rest_of_stdin(stripper) => path is none
           and large_size <= stripper.position <= contents.size
-          and has_printed(contents[..stripper.position], stripper)
+          and has_printed(contents[..stripper.position], old printer, printer)
+          and stripper.has_read(contents[..stripper.position])
       }
     }
   }
@@ -188,17 +208,17 @@ fn print_all_chunks(path: Path?, edit printer: Printer) -> Stripper {
   // If `start` finishes, nothing else is printed, and its answer is the one that's reported.
   claim never uses Stdout except [start, relay.print_file, relay.print_rest_of_stdin]
   claim start.calls.size == 1
-  claim before start(given, _) { identical(given, path) }
-  claim before relay.print_file(_, size, _, _, _) {
-    any start(_, _) returned :whole_file(_, found) { size == found }
+  claim before start(given, first) { identical(given, path) and first == old printer }
+  claim before relay.print_file(_, size, given, _, _) {
+    any start(_, left) returned :whole_file(_, found) { size == found and given == left }
   }
 
-  claim before relay.print_rest_of_stdin(stripper, _, _, _) {
-    any start(_, _) returned :rest_of_stdin(found) { stripper == found }
+  claim before relay.print_rest_of_stdin(stripper, given, _, _) {
+    any start(_, left) returned :rest_of_stdin(found) { stripper == found and given == left }
   }
 
-  claim every start(_, _) returned work {
-    if work is :finished(stripper) { succeeds and result == stripper }
+  claim every start(_, left) returned work {
+    if work is :finished(stripper) { succeeds and result == stripper and printer == left }
   }
 
   // Otherwise the answer is the cores'. A failure is never taken for an answer.
@@ -229,6 +249,28 @@ fn print_all_chunks(path: Path?, edit printer: Printer) -> Stripper {
 }
 
 fn print_text(path: Path?, drops_nul: Bool) -> Stripper {
+  claim never uses files except [files.read]
+
+  // The text is printed once, by a new Printer. `printer.prints_all` says what that adds up to.
+  claim never uses Stdout except [print_all_chunks, Printer.finish]
+  claim print_all_chunks.calls.size == 1
+  claim before print_all_chunks(given, first) {
+    identical(given, path) and first == Printer(drops_nul)
+  }
+
+  // That Printer is then finished, unless a write has failed.
+  claim Printer.finish.calls.size == Int(not (print_all_chunks failed :write_failed(_)))
+  claim before Printer.finish(finished) {
+    (any print_all_chunks(_, left) returned _ { finished == left })
+      or any print_all_chunks(_, left) failed _ { finished == left }
+  }
+
+  // A failure is never taken for an answer, or for another kind of failure.
+  claim succeeds == (print_all_chunks returned _ and Printer.finish returned _)
+  claim if succeeds { print_all_chunks returned result }
+  claim (fails :read_failed(_))
+    == (print_all_chunks failed :read_failed(_) and Printer.finish returned _)
+
   var printer = Printer(drops_nul)
   stripper = print_all_chunks(path, edit printer) catch failure {
     // A read that fails ends the text too.

@@ -34,7 +34,13 @@ fn Holder.set_printer(edit self, printer: Printer) { @printer = printer }
 // Prints a chunk's text, and leaves the Stripper that has read it for the next turn.
 fn pass_on(stripper: Stripper, text: [u8]) {
   claim Baton.set.calls.size == 1 and Baton.set(stripper) called
-  claim if succeeds { io.printed() == text }
+  claim Baton.get_printer.calls.size == 1
+  claim if succeeds {
+    last Baton.get_printer returned earlier
+      and io.printed() == earlier.output_for(text)
+      and Baton.set_printer.calls.size == 1
+      and Baton.set_printer(earlier.after(text)) called
+  }
 
   Baton.set(stripper)
   var printer = Baton.get_printer()
@@ -131,6 +137,7 @@ fn Slot.print_if_due(edit self, file: io.File) {
 fn work_on_file(file: io.File, size: Size, chunk_size: ChunkSize) {
   claim never uses Stdout except [pass_on]
   claim never uses Baton.set except [pass_on]
+  claim never uses Baton.set_printer except [pass_on]
 
   // Each turn prints the text of the file's next bytes, from where the last turn left off.
   claim before pass_on(later, text) {
@@ -225,6 +232,7 @@ fn read_stdin(edit into: [u8]) -> Size {
 fn work_on_stdin(chunk_size: ChunkSize) {
   claim never uses Stdout except [pass_on]
   claim never uses Baton.set except [pass_on]
+  claim never uses Baton.set_printer except [pass_on]
 
   // Each turn prints the text of what this core has just read, going on from the last turn.
   claim before pass_on(later, text) {
