@@ -20,6 +20,7 @@ pub proof fn prints_on(first: Printer, before: [u8], chunk: [u8]) {
   claim first.output_for(before + chunk)
     == first.output_for(before) + first.after(before).output_for(chunk)
 
+  // With NULs kept there's nothing to show, so this is the whole reason.
   padding.splitting_changes_nothing(first.mode, before, chunk)
 }
 
