@@ -1,10 +1,10 @@
 # Notes
 
 ## Open questions about the spec
-- **May `--drop-nul` put a sequence into the output?** `ESC NUL T x BEL` is text, since a NUL isn't a
-  letter, but without its NUL it's a title. The ticket asks for every NUL to go and every other byte
-  to stay, and rule 4 says that no sequence is left. For now rule 4 wins, so one NUL stays on just
-  those inputs (see below), and `grep` will still call that output binary.
+- **May `--drop-nul` put a sequence into the output?** `ESC NUL T x BEL` is text, since a NUL isn't
+  a letter, but without its NUL it's a title. The ticket asks for every NUL to go and every other
+  byte to stay, and rule 4 says that no sequence is left. For now rule 4 wins, so one NUL stays on
+  just those inputs (see below), and `grep` will still call that output binary.
 
 ## Rules that must always hold
 1. I get, byte for byte, what the one-byte-at-a-time state machine gives for my capture, less any
@@ -34,8 +34,8 @@
 - If `--list` is given more than once, the kinds add up. Their names are in lower case, with no
   spaces around them.
 - `--drop-nul` leaves one NUL after an ESC that would otherwise be followed by a letter, by another
-  ESC or by the end of the output, even if a failed read is what ends it. The ESC is printed at once,
-  and the NUL when what follows is known.
+  ESC or by the end of the output, even if a failed read is what ends it. The ESC is printed at
+  once, and the NUL when what follows is known.
 - A file is read up to the size that it had at the start. If it becomes shorter, that's a failed
   read. But standard input that's been partly read, or is open for writing too, is read like a pipe:
   up to wherever it turns out to end.

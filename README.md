@@ -104,16 +104,23 @@ A row has six fields, with tabs between them:
 - It always ends, and doesn't panic on a capture of up to 64 PiB.
 
 **Of the command** (src/main.stet, src/report.stet), for a capture that doesn't change as it's read:
-- On one core, it prints exactly the machine's text for the whole capture, however its reads are
-  split, unless a read or a write fails. That's how it handles a capture under 4 MiB, and any file
-  with `STET_CORES=1`. The same is proved of the first 4 MiB of a longer pipe. A read that fails
-  there leaves just the text before it.
+- On one core, it prints exactly the machine's text for the whole capture, less any NULs that
+  `--drop-nul` leaves out, however its reads are split, unless a read or a write fails. That's how
+  it handles a capture under 4 MiB, and any file with `STET_CORES=1`. The same is proved of the
+  first 4 MiB of a longer pipe. A read that fails there leaves just the text before it.
 - After such a run, standard error gets exactly the capture's counts, if they're asked for, and its
   reports of broken and cut-off sequences. The exit code is 1 if there's such a report, or else 0.
   If standard error won't take them, that's a failed write.
 - A failed read or write gets the exit code in the table. On several cores, that's only proved once
   they've reported it.
 - It changes no file but its output.
+
+**Of `--drop-nul`** (src/padding.stet and src/printer.stet, with claims in src/unpadded.stet),
+wherever the text is split into chunks:
+- It takes out nothing but NULs. Every other byte is kept, unaltered and in order, and none is
+  added.
+- It makes no sequence, or start of one, and the only NULs left are the single ones that prevent it.
+- On one core, the report and the exit code are the same as above, with the option or without it.
 
 **Of the list** (src/pieces.stet, src/listing.stet, src/rows.stet), for a capture of any size that
 doesn't change as it's read:
@@ -127,7 +134,8 @@ doesn't change as it's read:
 
 **Of each core, on a large capture** (src/relay.stet):
 - Whatever it prints is the machine's text for one chunk, going on from the state that it was
-  handed, and it hands on the machine's state after that chunk.
+  handed, and it hands on the machine's state after that chunk. With `--drop-nul`, it drops that
+  text's NULs in the same way, and hands on whether one is being held back.
 - For a file, the chunk is the file's next bytes from that state's offset. For a pipe, it's what
   the core has just read, and the core prints each chunk once, before it reads another.
 
@@ -145,12 +153,15 @@ also rely on the claims of Stet's standard library, including those for its vect
   last one. If a read or a write fails, they all stop, and a failed read leaves just the text before
   it. src/relay.tests tries this in many schedules, and test/cores.sh and test/pipes.sh try it on
   the built program.
+- With `--drop-nul` on several cores, that the whole text and the report are right, including a NUL
+  that's held back from one chunk to the next or to the end (src/relay.tests, test/drop_nul.sh).
 - That a file's size is found rightly, and so which captures count as large.
 - That a capture which is also the output is refused (test/own_output.sh, test/list.sh).
 - Parsing the options, telling a failed read from a failed write, and the messages for those.
 - That a row doesn't wait for later input, and that only the start of a long piece is kept.
 - That guesses are mostly right, and that blocks do most of the work. Only speed depends on these.
-- A capture of more than 4 GiB, through the built program (test/large.sh, test/list.sh).
+- A capture of more than 4 GiB, through the built program (test/large.sh, test/list.sh,
+  test/drop_nul.sh).
 
 Tests also compare the text, the counts, the offsets and the list with a separate parser
 (src/model.tests).
@@ -182,6 +193,10 @@ with `--counts` and discarding the text, on four cores with AVX-512.
 A file of 4 MiB or more is stripped on up to eight cores, which take about 0.5 MB each. Other
 standard input gets up to two after its first 4 MiB. `STET_CORES=1` keeps it to one, which can be
 faster if every core is already busy.
+
+With `--drop-nul`, the cached file takes 0.7 s and 6 MB, or 1.7 s with only AVX2, and the pipe from
+`cat` takes about as long as without it. Text with a NUL just after an ESC is filtered a byte at a
+time, so a capture that's full of those takes about 2 s for each GB.
 
 `--list` uses one core. That capture has 283 million pieces, and takes 18 s and 2.5 MB with
 `--list all`, or 10 s with `--list broken`. One with a piece in every byte takes about 4 MB.
