@@ -88,6 +88,15 @@ A row has six fields, with tabs between them:
   as a failed read with the message "it's busy".
 
 ## What's proved
+**For a large capture, it isn't proved that the whole text and the report are right.** Cores take
+turns at its chunks, and the proofs cover each turn, but not that the turns add up. A capture is
+*large* from 4 MiB, and otherwise *small*. With `STET_CORES=1`, a named file of any size is handled
+as a small one, though that choice isn't proved, and a long pipe on standard input is still large.
+`--list` has no such gap, at any size.
+
+The proofs take it that the capture doesn't change as it's read. They also rely on the claims of
+Stet's standard library, including those for its vector instructions.
+
 **Of the one-byte-at-a-time state machine** (src/machine.stet, with claims in src/guarantees.stet):
 - Bytes outside any sequence are kept, unaltered and in order.
 - A whole sequence or blob adds no text, and is counted once, under its class.
@@ -103,33 +112,32 @@ A row has six fields, with tabs between them:
   changes no count or offset.
 - It always ends, and doesn't panic on a capture of up to 64 PiB.
 
-**Of the command** (src/main.stet, src/report.stet), for a capture that doesn't change as it's read:
-- On one core, it prints exactly the machine's text for the whole capture, less any NULs that
-  `--drop-nul` leaves out, however its reads are split, unless a read or a write fails. That's how
-  it handles a capture under 4 MiB, and any file with `STET_CORES=1`. The same is proved of the
-  first 4 MiB of a longer pipe. A read that fails there leaves just the text before it.
-- After such a run, standard error gets exactly the capture's counts, if they're asked for, and its
-  reports of broken and cut-off sequences. The exit code is 1 if there's such a report, or else 0.
-  If standard error won't take them, that's a failed write.
-- A failed read or write gets the exit code in the table. On several cores, that's only proved once
-  they've reported it.
-- It changes no file but its output.
+**Of the command** (src/main.stet, src/report.stet), once it has accepted the command line and found
+that the capture isn't also the output:
+- For a small capture, it prints exactly the machine's text, less any NULs that `--drop-nul` leaves
+  out, however its reads are split, unless a read or a write fails. A read that fails leaves just
+  the text before it. The same goes for the first 4 MiB of a longer pipe.
+- Once all of a small capture's text is printed, standard error gets exactly its counts, if they're
+  asked for, and its reports of broken and cut-off sequences. The exit code is 1 if there's such a
+  report, or else 0. If standard error won't take them, that's a failed write.
+- A failed read or write exits with 2, 3 or 141, and never with 0 or 1. Which of the three it gets
+  is only tested. For a large capture, it's also only tested that the cores pass a failure on.
+- It writes to no file but standard output and standard error.
 
 **Of `--drop-nul`** (src/padding.stet and src/printer.stet, with claims in src/unpadded.stet),
 wherever the text is split into chunks:
 - It takes out nothing but NULs. Every other byte is kept, unaltered and in order, and none is
   added.
 - It makes no sequence, or start of one, and the only NULs left are the single ones that prevent it.
-- On one core, the report and the exit code are the same as above, with the option or without it.
+- A small capture gets the same report and exit code with the option as without it.
 
-**Of the list** (src/pieces.stet, src/listing.stet, src/rows.stet), for a capture of any size that
-doesn't change as it's read:
+**Of the list** (src/pieces.stet, src/listing.stet, src/rows.stet), for a capture of any size:
 - It's exactly one row for each piece of the chosen kinds, in order and with the fields above,
   however the reads are split, unless a read or a write fails. A read that fails leaves just the
   rows of the pieces that ended before it.
 - The pieces never overlap, and cutting them all out of the capture leaves exactly the text.
 - Each class has as many pieces as its count, and so do the broken sequences. The report and the
-  exit code are the same as above, whichever kinds are chosen.
+  exit code are exactly those of the capture, whichever kinds are chosen.
 - Whatever a piece holds, its row is one line of six fields, and no field has a control byte.
 
 **Of each core, on a large capture** (src/relay.stet):
@@ -138,10 +146,6 @@ doesn't change as it's read:
   text's NULs in the same way, and hands on whether one is being held back.
 - For a file, the chunk is the file's next bytes from that state's offset. For a pipe, it's what
   the core has just read, and the core prints each chunk once, before it reads another.
-
-The proofs stop there, since they can't follow one core's work into another's. So for a large
-capture, **that the chunks add up to the whole text and the right report isn't proved.** The proofs
-also rely on the claims of Stet's standard library, including those for its vector instructions.
 
 ## What's checked at run time
 - On several cores, each chunk of a file starts where the last one ended, and the last ends at the
@@ -153,10 +157,11 @@ also rely on the claims of Stet's standard library, including those for its vect
   last one. If a read or a write fails, they all stop, and a failed read leaves just the text before
   it. src/relay.tests tries this in many schedules, and test/cores.sh and test/pipes.sh try it on
   the built program.
-- With `--drop-nul` on several cores, that the whole text and the report are right, including a NUL
+- With `--drop-nul`, that a large capture's whole text and report are right, including a NUL
   that's held back from one chunk to the next or to the end (src/relay.tests, test/drop_nul.sh).
 - That a file's size is found rightly, and so which captures count as large.
-- That a capture which is also the output is refused (test/own_output.sh, test/list.sh).
+- That a capture is refused if the output is redirected to its own file, and that others aren't
+  (test/own_output.sh, test/list.sh). If a pipe stands between the two, nothing is refused.
 - Parsing the options, telling a failed read from a failed write, and the messages for those.
 - That a row doesn't wait for later input, and that only the start of a long piece is kept.
 - That guesses are mostly right, and that blocks do most of the work. Only speed depends on these.
