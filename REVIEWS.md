@@ -40,3 +40,40 @@ Each of these was seen. They look deliberate or hard to avoid, but could hurt a 
 6. **Standard error isn't checked against the capture.** `seqstrip -c capture 2>> capture` adds the
    counts to it. `seqstrip capture >> capture 2>&1` is refused, but the refusal is added to the
    capture, and with `1<> capture 2>&1` it overwrites the first 41 bytes. Should rule 8 cover these?
+
+## 2027-01-07, a second review, at 392237a
+**No bug found.** This one looked where the first didn't, whose six questions still stand.
+
+### What was tried
+- Other builds and processors: a release, a build with `--no-avx512`, and a scratch copy that was
+  made to see no AVX2. 1,400 made-up captures, 280 of them of about 4 to 6 MiB, were shared among
+  these and the plain build. Each ran plain, with `--drop-nul` and with `--list all`, as a file and
+  a pipe, against a new parser written from README.md. The output, the report and the exit code
+  always matched. Of 64 MiB each of ten awkward patterns, the slowest took 4 s.
+- Files that were partly or wholly out of the page cache, sparse files that were shortened as they
+  were read, and files in /proc and /sys, whose sizes are wrong.
+- Errors put into single reads and writes with `strace`, in about 2,000 runs, and a limit on the
+  output's size. Each run that ended gave the right answer, or else the start of it with code 2
+  or 3. A write, or a pipe's read, that's told for ever to try again does so for ever.
+- A writer and a pager that each paused for 130 s, reads that took 70 s, a reader that left while
+  the writer was idle, being stopped and continued, and 4,000 large runs, 16 at a time.
+- One or two CPUs, limits on memory and stack, a system without `openat2`, about 25 odd command
+  lines, paths with `..` through a link, and a working folder that had been removed.
+
+### For the owner to decide
+Each of these was seen, but needs an unusual setting. The numbers go on from the first review's.
+
+7. **If /dev/stdout can't be looked at, a capture isn't protected from its own text.** A comment in
+   the code says so, but README.md and rule 8 make no exception. A chroot without /proc is such a
+   place, though here it was imitated, with `strace -e inject=readlinkat:error=ENOENT`.
+   `seqstrip capture >> capture` then added the text to the capture, and `seqstrip capture > capture`
+   left it empty, both with exit code 0 and no message. With `<> capture >> capture`, 13 MB grew
+   until a limit stopped it at 205 MB. Should README.md list this as a limit?
+8. **A socket that delivers packets can lose text with exit code 0.** With a `SOCK_SEQPACKET` socket
+   as standard input, a first packet of 10,000 `x`s gave only 4,096 of them, and no warning. `cat`
+   gave all 10,000. Should such input be read whole, refused, or listed as a limit?
+9. **If no thread can be started, a large capture stops with code 102,** which README.md doesn't
+   list. That's what a limit on processes would do, and it was imitated with
+   `strace -e inject=clone:error=EAGAIN`. A pipe of 5.9 MB stopped after about its first 4 MiB with
+   "The program ran out of memory", and without the report of its damage. The same capture as a file
+   failed too, but was right with `STET_CORES=1`. Should it go on with one core?
