@@ -1,5 +1,6 @@
 // These tests run the real main on a simulated machine.
-import system { FakeStdout }
+import system { FakeDisk, FakeEnv, FakeLog, FakeStdout }
+import unix { FakeStderr }
 import server/scenarios { CommandResult, becomes_true, run_command, start_command, write_file }
 
 const session = "\x1bTbuild\x07$ make\n\x1bC32\x07ok\x1bC0\x07\n"
@@ -340,4 +341,37 @@ test "with --drop-nul, a read that fails leaves the text before it, and no bare 
       Stdout, Console = FakeStdout.new() {
   expect print_text(none, true) fails :read_failed(_)
   expect Stdout.out == "ab\x1b\x00"
+}
+
+// Runs main with any providers of Stdin and files, which a scene doesn't allow. Its `stderr` is the
+// report, and then the messages.
+fn run_main(arguments: [Str]) -> CommandResult {
+  with Env = FakeEnv { arguments: arguments.map(word => "{word}"), trusts_arguments: true },
+      Stdout, Console = FakeStdout.new(),
+      Stderr = FakeStderr.new(),
+      Log = FakeLog.new() {
+    exit_code = main()
+    messages = Log.lines.map(line => line + "\n").join("")
+    CommandResult {
+      exit_code,
+      stdout: Stdout.out.utf8_lossy(),
+      stderr: Stderr.bytes.utf8_lossy() + messages,
+    }
+  }
+}
+
+const hung_up = "a\x1bTlost text\n\x1bC1\x07b\x1bTcut"
+const stdin_failed = "seqstrip: \"standard input\": the system reported an error\n"
+
+test "the damage before a failed read is reported"
+    with Stdin = FailingStdin { input: hung_up.bytes },
+      Fs, Disk, FileInfo, FileControl = FakeDisk.new() {
+  expect run_main(["--counts"]) == CommandResult {
+    exit_code: 2,
+    stdout: "a\nb",
+    stderr: "cursor 0\ncolour 1\ntitle 0\nblob 0\nother 0\n"
+      + "seqstrip: dropped 1 broken sequence, the first at offset 1\n"
+      + "seqstrip: dropped a sequence cut off at the end: 5 bytes from offset 18\n"
+      + stdin_failed,
+  }
 }
