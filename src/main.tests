@@ -1,7 +1,8 @@
 // These tests run the real main on a simulated machine.
-import system { FakeDisk, FakeEnv, FakeLog, FakeStdout }
+import system { FakeDisk, FakeEnv, FakeLog, FakeStdin, FakeStdout }
 import unix { FakeStderr }
 import server/scenarios { CommandResult, becomes_true, run_command, start_command, write_file }
+import ./model
 
 const session = "\x1bTbuild\x07$ make\n\x1bC32\x07ok\x1bC0\x07\n"
 
@@ -314,14 +315,16 @@ test "--help gives --drop-nul" with scenarios {
   with_tool(() => { expect run_command("--help").stdout.contains("--drop-nul") })
 }
 
-// Gives this input a byte at a time, and then fails.
-locked type FailingStdin { input: List<u8> }
+// Gives this input in pieces of up to `piece_size` bytes, and then fails.
+locked type FailingStdin { input: List<u8>, piece_size: Size = 1, at: Size = 0 }
 
 FailingStdin is Stdin {
   fn read_into(edit self, edit into: [u8]) -> Stdin.read_into {
-    into[0] = @input.first() else return :failed(:other)
-    _ = @input.remove(0)
-    :ok(1)
+    piece = @input[@at..].first_items(min(@piece_size, into.size))
+    if piece.is_empty() { return :failed(:other) }
+    for i, byte in piece { into[i] = byte }
+    @at += piece.size
+    :ok(piece.size)
   }
 
   fn read(self, _max_bytes: Int) -> Stdin.read { panic("a Reader uses read_into") }
@@ -345,8 +348,8 @@ test "with --drop-nul, a read that fails leaves the text before it, and no bare 
 
 // Runs main with any providers of Stdin and files, which a scene doesn't allow. Its `stderr` is the
 // report, and then the messages.
-fn run_main(arguments: [Str]) -> CommandResult {
-  with Env = FakeEnv { arguments: arguments.map(word => "{word}"), trusts_arguments: true },
+fn run_main(arguments: [Text]) -> CommandResult {
+  with Env = FakeEnv { arguments, trusts_arguments: true },
       Stdout, Console = FakeStdout.new(),
       Stderr = FakeStderr.new(),
       Log = FakeLog.new() {
@@ -374,4 +377,53 @@ test "the damage before a failed read is reported"
       + "seqstrip: dropped a sequence cut off at the end: 5 bytes from offset 18\n"
       + stdin_failed,
   }
+}
+
+fn each_output() -> List<Text> {
+  each("-c", "--", "-c --drop-nul", "-c --list all", "--list cut").words().map(word => "{word}")
+}
+
+// What a run should give if a read fails, with this message, after these bytes.
+fn as_whole_capture(options: [Text], bytes: [u8], message: Str) -> CommandResult {
+  if bytes.is_empty() { return CommandResult { exit_code: 2, stderr: message } }
+  whole = with Stdin = FakeStdin.new(bytes) { run_main(options) }
+  CommandResult { ..whole, exit_code: 2, stderr: whole.stderr + message }
+}
+
+test "a failed read ends any capture there" (pieces: List<model.Piece>, piece_size: u8)
+    with Fs, Disk, FileInfo, FileControl = FakeDisk.new() {
+  options = each_output()
+  input = model.capture_of(pieces)
+  with Stdin = FailingStdin { input, piece_size: 1 + Int(piece_size) } {
+    expect run_main(options) == as_whole_capture(options, input, stdin_failed)
+  }
+}
+
+// A capture of at least this size, most of which is one blob, so that it has little text or list.
+fn damaged_capture(seed: u32, size: Size) -> List<u8> {
+  concat(["\x1bTlost\n\x1bB{size}:", List<u8>.filled(size, 'x'), model.padded_session(seed, 2000)])
+}
+
+test "a failed read ends standard input there, once the cores have taken over"
+    with Fs, Disk, FileInfo, FileControl = FakeDisk.new() {
+  options = each_output()
+  input = damaged_capture(1, large_size + 2 * pipe_chunk_size)
+  with Stdin = FailingStdin { input, piece_size: 100_000 } {
+    expect run_main(options) == as_whole_capture(options, input, stdin_failed)
+  }
+}
+
+test "a failed read ends a file there, whichever read it is"
+    with Fs, Disk, FileInfo, FileControl = FakeDisk.new(), Stdin = FakeStdin.new([]) {
+  options = each_output()
+  contents = damaged_capture(2, each(10_000, large_size))
+  Fs.files["capture"] = contents
+  Fs.failing_calls = [each(0..20)]
+  got = run_main(options + ["capture"])
+  Fs.failing_calls = []
+
+  // The calls that are counted include those that aren't reads.
+  failed = Disk.read_at_yielding.calls.first_where(call => call.result is :failed(_)) else return
+  message = "seqstrip: \"capture\": the system reported an error\n"
+  expect got == as_whole_capture(options, contents[..failed.args.at], message)
 }
