@@ -24,12 +24,11 @@
     sequences.
 11. Whatever a capture holds, it can't forge a row or a field, or put a control byte into a field.
 12. The report and the exit code for my capture are the same with `--drop-nul` as without it.
+13. Whatever was dropped from the bytes that were read is reported, even if a read then fails.
 
 ## Other rules
 - A capture is bytes. It needn't be UTF-8, and line endings aren't converted.
 - An introducer that's the capture's last byte counts as a sequence that was cut off.
-- Text is written as it's read, so a read that fails leaves the text before it in the output. With
-  `--list`, it leaves the rows of the pieces that ended before it, and no `cut` row.
 - A broken sequence has only ended once the byte that breaks it is read, so its row waits for that.
 - If `--list` is given more than once, the kinds add up. Their names are in lower case, with no
   spaces around them.

@@ -41,6 +41,12 @@ A sequence is *broken* if it meets a byte that can't continue it, such as a line
 parameters. It's dropped up to that byte. A sequence that's broken, or cut off by the end of the
 capture, is always reported on standard error, with its offset in bytes from 0.
 
+## If reading goes wrong
+A read that fails, as when a terminal hangs up or a connection is reset, ends the capture there. The
+text or the list, and the report, are what the bytes before it would get as a whole capture. Then
+comes the failure's message, and the exit code is 2. If no byte was read, there's only the message.
+If the report can't be written, that's a failed write.
+
 ## Leaving out NUL padding
 `--drop-nul` leaves NULs (0x00) out of the text, such as those that serial consoles and telnet pad
 it with. Every other byte stays. Sequences are found first, with the NULs still in place, so
@@ -115,11 +121,13 @@ Stet's standard library, including those for its vector instructions.
 **Of the command** (src/main.stet, src/report.stet), once it has accepted the command line and found
 that the capture isn't also the output:
 - For a small capture, it prints exactly the machine's text, less any NULs that `--drop-nul` leaves
-  out, however its reads are split, unless a read or a write fails. A read that fails leaves just
-  the text before it. The same goes for the first 4 MiB of a longer pipe.
+  out, however its reads are split, unless a write fails. The same goes for the first 4 MiB of a
+  longer pipe.
 - Once all of a small capture's text is printed, standard error gets exactly its counts, if they're
   asked for, and its reports of broken and cut-off sequences. The exit code is 1 if there's such a
   report, or else 0. If standard error won't take them, that's a failed write.
+- If a read of a small capture fails, its text and its report are exactly those of the bytes before
+  that read. The report is only left out if there were none.
 - A failed read or write exits with 2, 3 or 141, and never with 0 or 1. Which of the three it gets
   is only tested. For a large capture, it's also only tested that the cores pass a failure on.
 - It writes to no file but standard output and standard error.
@@ -133,8 +141,8 @@ wherever the text is split into chunks:
 
 **Of the list** (src/pieces.stet, src/listing.stet, src/rows.stet), for a capture of any size:
 - It's exactly one row for each piece of the chosen kinds, in order and with the fields above,
-  however the reads are split, unless a read or a write fails. A read that fails leaves just the
-  rows of the pieces that ended before it.
+  however the reads are split, unless a write fails. If a read fails, the list and the report are
+  exactly those of the bytes before it.
 - The pieces never overlap, and cutting them all out of the capture leaves exactly the text.
 - Each class has as many pieces as its count, and so do the broken sequences. The report and the
   exit code are exactly those of the capture, whichever kinds are chosen.
@@ -154,9 +162,9 @@ wherever the text is split into chunks:
 
 ## What's only tested
 - Cores take their turns one at a time and in order, start from the right state, and return the
-  last one. If a read or a write fails, they all stop, and a failed read leaves just the text before
-  it. src/relay.tests tries this in many schedules, and test/cores.sh and test/pipes.sh try it on
-  the built program.
+  last one. If a read or a write fails, they all stop, and a failed read leaves the text and the
+  report of just the bytes before it. src/relay.tests tries this in many schedules, and
+  test/cores.sh and test/pipes.sh try it on the built program.
 - With `--drop-nul`, that a large capture's whole text and report are right, including a NUL
   that's held back from one chunk to the next or to the end (src/relay.tests, test/drop_nul.sh).
 - That a file's size is found rightly, and so which captures count as large.

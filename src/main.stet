@@ -12,7 +12,7 @@ import ./lister { Lister }
 import ./listing
 import ./pieces
 import ./printer { Printer, prints_on }
-import ./relay { Failure }
+import ./relay { Failure, Outcome }
 import ./report
 import ./rows { Kind }
 import ./stripper { Stripper, reads_on }
@@ -63,37 +63,51 @@ spec fn is_capture(path: Path?, contents: [u8]) -> Bool {
   }
 }
 
-// Prints the text of each chunk as soon as it's read, until the input ends or it has read at least
-// `enough` bytes.
+// The start of `contents` that has been read.
+spec fn read_part(outcome: Outcome, contents: [u8]) -> [u8] {
+  contents[..min(outcome.stripper.position, contents.size)]
+}
+
+// True if the outcome is that of all of `contents`, or of its start if a read failed.
+spec fn is_outcome_of(outcome: Outcome, contents: [u8]) -> Bool {
+  outcome.stripper.has_read(read_part(outcome, contents))
+    and outcome.stripper.position <= contents.size
+    and (outcome.stripper.position == contents.size or outcome.failure is not none)
+}
+
+// True if the failure is that of a read, and there's only none if no read failed.
+spec fn is_read_failure(failure: io.Error?) -> Bool {
+  if failure is some(e) { io.Reader.fill failed e } else { not (io.Reader.fill failed _) }
+}
+
+// Prints the text of each chunk as soon as it's read, until the input ends, a read fails or it has
+// read at least `enough` bytes.
 fn print_chunks(
   edit input: io.Reader,
   edit printer: Printer,
   enough: Int = Int.max_value(),
-) -> Stripper {
+) -> Outcome {
   proved require input.position() == 0 and input.end == system.no_limit
   proved require input.buffered().is_empty()
 
   spec name = (old input).name
   claim every contents: List<u8> {
     if succeeds and io.holds(name, contents) {
-      min(enough, contents.size) <= result.position <= contents.size
-        and has_printed(contents[..result.position], old printer, printer)
-        and result.has_read(contents[..result.position])
+      result.stripper.position <= contents.size
+        and (result.stripper.position >= min(enough, contents.size) or result.failure is not none)
+        and has_printed(read_part(result, contents), old printer, printer)
+        and result.stripper.has_read(read_part(result, contents))
     }
   }
 
-  // It keeps nothing back, so other cores can go on reading standard input without this Reader.
-  claim if succeeds { input.buffered().is_empty() }
-
-  claim if fails { io.Reader.fill failed _ or io.write_stdout failed _ }
-
-  // A read that fails leaves just the text before it.
-  claim every contents: List<u8> {
-    if fails :read_failed(_) and io.holds(name, contents) {
-      input.position() <= contents.size
-        and has_printed(contents[..input.position()], old printer, printer)
-    }
+  // It keeps nothing back. So no byte before a failed read is left out, and other cores can go on
+  // reading standard input without this Reader.
+  claim if succeeds {
+    result.stripper.position == input.position() and input.buffered().is_empty()
   }
+
+  claim if succeeds { is_read_failure(result.failure) }
+  claim if fails { (fails :write_failed(_)) and io.write_stdout failed _ }
 
   var stripper = Stripper(), text = List<u8>()
   while stripper.position < enough {
@@ -107,7 +121,7 @@ fn print_chunks(
       }
     }
 
-    size = input.fill(1) catch e { fail Failure.read_failed(e) }
+    size = input.fill(1) catch e { return Outcome { stripper, failure: e } }
     if size == 0 { break }
 
     spec earlier = stripper
@@ -146,7 +160,7 @@ fn print_chunks(
     printer.print(text) catch e { fail Failure.write_failed(e) }
   }
 
-  stripper
+  Outcome { stripper }
 }
 
 // Returns none for standard input, unless that's redirected from a file.
@@ -155,7 +169,7 @@ fn open(path: Path?) -> io.File? {
 }
 
 // What's left to do after `start`.
-type Work = finished(Stripper) | whole_file(io.File, size: Size) | rest_of_stdin(Stripper)
+type Work = finished(Outcome) | whole_file(io.File, size: Size) | rest_of_stdin(Stripper)
 
 // Prints the text on one core, unless the capture is large. Standard input has no size, so that's
 // printed until it turns out to be.
@@ -167,12 +181,19 @@ fn start(path: Path?, edit printer: Printer) -> Work {
     open failed _ or io.File.stat failed _ or print_chunks failed _
   }
 
-  // Whatever sizes the reads have, the text and the counts are those of the whole capture.
+  // A read's failure is passed on, with all that was read before it.
+  claim every print_chunks(_, _, _) returned outcome {
+    if outcome.failure is not none { succeeds and result is :finished(given) and given == outcome }
+  }
+
+  claim if succeeds and result is :finished(outcome) { print_chunks returned outcome }
+
+  // Whatever sizes the reads have, the text and the counts are those of all that was read.
   claim every contents: List<u8> {
     if succeeds and is_capture(path, contents) {
       match result {
-        :finished(stripper) =>
-          has_printed(contents, old printer, printer) and stripper.has_read(contents)
+        :finished(outcome) => is_outcome_of(outcome, contents)
+          and has_printed(read_part(outcome, contents), old printer, printer)
         :whole_file(_, size) => size >= large_size and io.printed() == [] and printer == old printer
         :rest_of_stdin(stripper) => path is none
           and large_size <= stripper.position <= contents.size
@@ -185,11 +206,11 @@ fn start(path: Path?, edit printer: Printer) -> Work {
   opened = open(path) catch e { fail Failure.read_failed(e) }
   file = take opened else {
     var input = io.stdin()
-    stripper = print_chunks(edit input, edit printer, large_size)
-    return if stripper.position < large_size {
-      :finished(stripper)
+    outcome = print_chunks(edit input, edit printer, large_size)
+    return if outcome.failure is not none or outcome.stripper.position < large_size {
+      :finished(outcome)
     } else {
-      :rest_of_stdin(stripper)
+      :rest_of_stdin(outcome.stripper)
     }
   }
 
@@ -202,7 +223,7 @@ fn start(path: Path?, edit printer: Printer) -> Work {
   :finished(print_chunks(edit input, edit printer))
 }
 
-fn print_all_chunks(path: Path?, edit printer: Printer) -> Stripper {
+fn print_all_chunks(path: Path?, edit printer: Printer) -> Outcome {
   claim never uses files except [files.read]
 
   // If `start` finishes, nothing else is printed, and its answer is the one that's reported.
@@ -218,18 +239,18 @@ fn print_all_chunks(path: Path?, edit printer: Printer) -> Stripper {
   }
 
   claim every start(_, left) returned work {
-    if work is :finished(stripper) { succeeds and result == stripper and printer == left }
+    if work is :finished(outcome) { succeeds and result == outcome and printer == left }
   }
 
   // Otherwise the answer is the cores'. A failure is never taken for an answer.
   claim if succeeds {
-    (any start(_, _) returned :finished(stripper) { result == stripper })
+    (any start(_, _) returned :finished(outcome) { result == outcome })
       or relay.print_file returned result
       or relay.print_rest_of_stdin returned result
   }
 
   match start(path, edit printer) {
-    :finished(stripper) => stripper
+    :finished(outcome) => outcome
     :whole_file(file, size) => relay.print_file(
       file,
       size,
@@ -248,7 +269,7 @@ fn print_all_chunks(path: Path?, edit printer: Printer) -> Stripper {
   }
 }
 
-fn print_text(path: Path?, drops_nul: Bool) -> Stripper {
+fn print_text(path: Path?, drops_nul: Bool) -> Outcome {
   claim never uses files except [files.read]
 
   // The text is printed once, by a new Printer. `printer.prints_all` says what that adds up to.
@@ -258,54 +279,46 @@ fn print_text(path: Path?, drops_nul: Bool) -> Stripper {
     identical(given, path) and first == Printer(drops_nul)
   }
 
-  // That Printer is then finished, unless a write has failed.
-  claim Printer.finish.calls.size == Int(not (print_all_chunks failed :write_failed(_)))
+  // That Printer is then finished, even if a read has failed.
+  claim Printer.finish.calls.size == Int(print_all_chunks returned _)
   claim before Printer.finish(finished) {
-    (any print_all_chunks(_, left) returned _ { finished == left })
-      or any print_all_chunks(_, left) failed _ { finished == left }
+    any print_all_chunks(_, left) returned _ { finished == left }
   }
 
   // A failure is never taken for an answer, or for another kind of failure.
   claim succeeds == (print_all_chunks returned _ and Printer.finish returned _)
   claim if succeeds { print_all_chunks returned result }
-  claim (fails :read_failed(_))
-    == (print_all_chunks failed :read_failed(_) and Printer.finish returned _)
+  claim (fails :read_failed(_)) == (print_all_chunks failed :read_failed(_))
 
   var printer = Printer(drops_nul)
-  stripper = print_all_chunks(path, edit printer) catch failure {
-    // A read that fails ends the text too.
-    if failure is :read_failed(_) {
-      printer.finish() catch e { fail Failure.write_failed(e) }
-    }
-
-    fail failure
-  }
-
+  outcome = print_all_chunks(path, edit printer)
   printer.finish() catch e { fail Failure.write_failed(e) }
-  stripper
+  outcome
+}
+
+// True if all that's been printed is the list of what was read of `contents`.
+spec fn has_listed(outcome: Outcome, contents: [u8], kinds: [Kind]) -> Bool {
+  is_outcome_of(outcome, contents)
+    and io.printed() == listing.of(pieces.all_in(read_part(outcome, contents)), kinds)
 }
 
 // Prints the rows of each chunk as soon as it's read.
-fn print_rows_of(edit input: io.Reader, kinds: [Kind]) -> Stripper {
+fn print_rows_of(edit input: io.Reader, kinds: [Kind]) -> Outcome {
   proved require input.position() == 0 and input.end == system.no_limit
   proved require input.buffered().is_empty()
 
   spec name = (old input).name
   claim every contents: List<u8> {
-    if succeeds and io.holds(name, contents) {
-      io.printed() == listing.of(pieces.all_in(contents), kinds) and result.has_read(contents)
-    }
+    if succeeds and io.holds(name, contents) { has_listed(result, contents, kinds) }
   }
 
-  claim if fails { io.Reader.fill failed _ or io.write_stdout failed _ }
-
-  // A read that fails leaves just the rows of the pieces that ended before it.
-  claim every contents: List<u8> {
-    if fails :read_failed(_) and io.holds(name, contents) {
-      input.position() <= contents.size
-        and io.printed() == listing.of(pieces.ended_in(contents[..input.position()]), kinds)
-    }
+  // No byte before a failed read is left out.
+  claim if succeeds {
+    result.stripper.position == input.position() and input.buffered().is_empty()
   }
+
+  claim if succeeds { is_read_failure(result.failure) }
+  claim if fails { (fails :write_failed(_)) and io.write_stdout failed _ }
 
   var lister = Lister(kinds), out = ""
   loop {
@@ -316,23 +329,33 @@ fn print_rows_of(edit input: io.Reader, kinds: [Kind]) -> Stripper {
       if io.holds(name, contents) { lister.seen.is_prefix_of(contents) }
     }
 
-    size = input.fill(1) catch e { fail Failure.read_failed(e) }
+    size = input.fill(1) catch e { return finish_rows(lister, e) }
+    if size == 0 { return finish_rows(lister, none) }
+
     out.clear()
-    if size == 0 { lister.finish(edit out) } else { lister.feed(input.buffered(), edit out) }
+    lister.feed(input.buffered(), edit out)
     input.skip(size)
     io.write_stdout(out) catch e { fail Failure.write_failed(e) }
-    if size == 0 { return lister.stripper }
   }
 }
 
+// Prints the row of any sequence that's cut off where reading ended.
+fn finish_rows(lister: Lister, failure: io.Error?) -> Outcome {
+  proved require lister.is_in_step()
+
+  var out = ""
+  lister.finish(edit out)
+  io.write_stdout(out) catch e { fail Failure.write_failed(e) }
+  Outcome { stripper: lister.stripper, failure }
+}
+
 // The list is made on one core, however large the capture is.
-fn print_rows(path: Path?, kinds: [Kind]) -> Stripper {
+fn print_rows(path: Path?, kinds: [Kind]) -> Outcome {
   claim never uses files except [files.read]
   claim if fails { open failed _ or print_rows_of failed _ }
+  claim if succeeds { print_rows_of returned result }
   claim every contents: List<u8> {
-    if succeeds and is_capture(path, contents) {
-      io.printed() == listing.of(pieces.all_in(contents), kinds) and result.has_read(contents)
-    }
+    if succeeds and is_capture(path, contents) { has_listed(result, contents, kinds) }
   }
 
   opened = open(path) catch e { fail Failure.read_failed(e) }
@@ -353,13 +376,17 @@ fn kinds_to_list(options: Options) -> List<Kind>? {
   }
 }
 
+// If not one byte could be read, there's only the failure's message.
+spec fn has_report(outcome: Outcome) -> Bool {
+  outcome.stripper.position > 0 or outcome.failure is none
+}
+
 fn run(options: Options, kinds: List<Kind>?) -> u8 {
   // The report and the exit code are those of the capture that was printed.
   claim never uses Stdout except [print_text, print_rows]
   claim never uses Stderr except [report.print]
   claim print_text.calls.size == Int(kinds is none)
   claim print_rows.calls.size == Int(kinds is not none)
-  claim report.print.calls.size == Int(print_text returned _ or print_rows returned _)
   claim before print_text(path, drops_nul) {
     identical(path, options.file?.path()) and drops_nul == options.drop_nul
   }
@@ -368,23 +395,38 @@ fn run(options: Options, kinds: List<Kind>?) -> u8 {
     identical(path, options.file?.path()) and kinds is some(given) and chosen == given
   }
 
+  // What was read is reported, even if a read then failed.
+  claim report.print.calls.size == Int(
+    (any print_text(_, _) returned outcome { has_report(outcome) })
+      or any print_rows(_, _) returned outcome { has_report(outcome) }
+  )
   claim before report.print(stripper, with_counts) {
-    (print_text returned stripper or print_rows returned stripper) and with_counts == options.counts
+    with_counts == options.counts
+      and ((any print_text(_, _) returned outcome { outcome.stripper == stripper })
+        or any print_rows(_, _) returned outcome { outcome.stripper == stripper })
   }
 
   claim if succeeds { report.print returned result }
+
+  // A failed read never passes for the capture's end.
+  claim every print_text(_, _) returned outcome { fails or outcome.failure is none }
+  claim every print_rows(_, _) returned outcome { fails or outcome.failure is none }
+  claim if report.print failed _ { fails :write_failed(_) }
 
   // Only a run that fails can have lost any of its report.
   claim if succeeds { report.is_delivered() }
 
   file = options.file?.path()
-  stripper = if kinds is some(wanted) {
+  outcome = if kinds is some(wanted) {
     print_rows(file, wanted)
   } else {
     print_text(file, options.drop_nul)
   }
 
-  report.print(stripper, options.counts) catch e { fail Failure.write_failed(e) }
+  if outcome.failure is some(e) and outcome.stripper.position == 0 { fail Failure.read_failed(e) }
+  code = report.print(outcome.stripper, options.counts) catch e { fail Failure.write_failed(e) }
+  if outcome.failure is some(e) { fail Failure.read_failed(e) }
+  code
 }
 
 // True if standard output is redirected to the capture's own file. If either can't be looked at, as

@@ -332,17 +332,17 @@ FailingStdin is Stdin {
   fn stat_file(self) -> Stdin.stat_file { :stream }
 }
 
-test "a read that fails leaves the rows before it, and no cut row"
+test "a read that fails leaves the rows before it, and a cut row"
     with Stdin = FailingStdin { input: "a\x1bC1\x07\x1bTcut".bytes },
       Stdout, Console = FakeStdout.new() {
-  expect print_rows(none, Kind.all) fails :read_failed(_)
-  expect Stdout.out == table_of(["1|4|1|2|colour|1"])
+  expect print_rows(none, Kind.all).failure is not none
+  expect Stdout.out == table_of(["1|4|1|2|colour|1", "5|5|1|2|cut|Tcut"])
 }
 
 test "with --drop-nul, a read that fails leaves the text before it, and no bare introducer"
     with Stdin = FailingStdin { input: "a\x00b\x1b\x00\x00".bytes },
       Stdout, Console = FakeStdout.new() {
-  expect print_text(none, true) fails :read_failed(_)
+  expect print_text(none, true).failure is not none
   expect Stdout.out == "ab\x1b\x00"
 }
 
@@ -377,6 +377,14 @@ test "the damage before a failed read is reported"
       + "seqstrip: dropped a sequence cut off at the end: 5 bytes from offset 18\n"
       + stdin_failed,
   }
+}
+
+test "a report that can't be written after a failed read is a failed write"
+    with Stdin = FailingStdin { input: hung_up.bytes },
+      Stdout, Console = FakeStdout.new(),
+      Stderr = FakeStderr { fails: true } {
+  options = Options { file: none, counts: false, drop_nul: false, list: [] }
+  expect run(options, none) fails :write_failed(_)
 }
 
 fn each_output() -> List<Text> {

@@ -10,6 +10,10 @@ import ./turns { Turns }
 
 pub type Failure = read_failed(io.Error) | write_failed(io.Error)
 
+// What came of reading a capture. A read that fails ends the capture there, so its failure comes
+// with the Stripper that has read the bytes before it, and has their damage to report.
+pub data Outcome { stripper: Stripper, failure: io.Error? = none }
+
 pub type ChunkSize = Int where 1 <= it <= 1 << 30
 
 type Offset = Int where 0 <= it <= 1 << 62
@@ -30,6 +34,13 @@ fn Holder.set(edit self, stripper: Stripper) { @stripper = stripper }
 fn Holder.get_printer(self) -> Printer { @printer }
 
 fn Holder.set_printer(edit self, printer: Printer) { @printer = printer }
+
+// Returns what the cores had read when one of them failed, unless it was a write that failed. A
+// core only gives up on a read in that read's turn, so the baton has all that came before it.
+fn outcome_after(failure: Failure) -> Outcome {
+  :read_failed(e) = failure else fail failure
+  Outcome { stripper: Baton.get(), failure: e }
+}
 
 // Prints a chunk's text, and leaves the Stripper that has read it for the next turn.
 fn pass_on(stripper: Stripper, text: [u8]) {
@@ -187,15 +198,15 @@ fn work_on_file(file: io.File, size: Size, chunk_size: ChunkSize) {
   }
 }
 
-// Prints the text of the file's first `size` bytes. Even if it fails, `printer` is left as the last
-// turn left it, since it may be holding something back.
+// Prints the text of the file's first `size` bytes. Even if a read fails, `printer` is left as the
+// last turn left it, since it may be holding something back.
 pub fn print_file(
   file: io.File,
   size: Size,
   edit printer: Printer,
   chunk_size: ChunkSize,
   core_count: Int,
-) -> Stripper {
+) -> Outcome {
   require core_count <= 256
 
   with Printing = Turns(), Baton = Holder { stripper: Stripper(), printer } {
@@ -203,13 +214,13 @@ pub fn print_file(
       work_on_file(file, size, chunk_size) catch turns.NoTurn(_) {}
     }) catch failure {
       printer = Baton.get_printer()
-      fail failure
+      return outcome_after(failure)
     }
 
     printer = Baton.get_printer()
     stripper = Baton.get()
     if stripper.position != size { panic("every chunk has had its turn") }
-    stripper
+    Outcome { stripper }
   }
 }
 
@@ -282,7 +293,7 @@ pub fn print_rest_of_stdin(
   edit printer: Printer,
   chunk_size: ChunkSize,
   core_count: Int,
-) -> Stripper {
+) -> Outcome {
   require core_count <= 256
 
   with Reading = Turns(), Printing = Turns(), Baton = Holder { stripper, printer } {
@@ -290,10 +301,10 @@ pub fn print_rest_of_stdin(
       work_on_stdin(chunk_size) catch turns.NoTurn(_) {}
     }) catch failure {
       printer = Baton.get_printer()
-      fail failure
+      return outcome_after(failure)
     }
 
     printer = Baton.get_printer()
-    Baton.get()
+    Outcome { stripper: Baton.get() }
   }
 }

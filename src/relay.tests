@@ -8,45 +8,47 @@ fn file_of(capture: [u8]) -> io.File {
   io.open("capture")
 }
 
-fn print_plain_file(file: io.File, size: Size, chunk_size: ChunkSize, core_count: Int) -> Stripper {
+fn print_plain_file(file: io.File, size: Size, chunk_size: ChunkSize, core_count: Int) -> Outcome {
   var printer = Printer(false)
   print_file(file, size, edit printer, chunk_size, core_count)
 }
 
-fn print_plain_stdin(stripper: Stripper, chunk_size: ChunkSize, core_count: Int) -> Stripper {
+fn print_plain_stdin(stripper: Stripper, chunk_size: ChunkSize, core_count: Int) -> Outcome {
   var printer = Printer(false)
   print_rest_of_stdin(stripper, edit printer, chunk_size, core_count)
+}
+
+// Compares what came of reading a capture to its end, and its text, with the model.
+fn expect_whole(capture: [u8], outcome: Outcome, text: [u8]) {
+  expect outcome.failure is none
+  model.expect_outcome(capture, outcome.stripper, text)
 }
 
 test "cores print a file's text in order, however they're scheduled" (seed: u32, size: u8) {
   capture = model.session(seed, 6000)
   file = file_of(capture)
-  stripper = simulate(only: [], () => print_plain_file(file, capture.size, 100 + 8 * Int(size), 3))
-  model.expect_outcome(capture, stripper, Stdout.out)
+  outcome = simulate(only: [], () => print_plain_file(file, capture.size, 100 + 8 * Int(size), 3))
+  expect_whole(capture, outcome, Stdout.out)
 }
 
 test "a long payload that looks like text is only guessed wrong once in each slot" {
   capture = concat(["a\x1bB30000:", "some text\n".repeat(3000), "b\x1bC1\x07c"])
-  _ = print_plain_file(file_of(capture), capture.size, 1000, 1)
+  expect print_plain_file(file_of(capture), capture.size, 1000, 1).failure is none
   expect Stdout.out == "abc"
   expect Disk.read_at_yielding.calls.size <= capture.size.ceil_div(1000) + 2
 }
 
 test "what's added to a file while it's read is left out" {
-  _ = print_plain_file(file_of("one two three"), 7, 2, 3)
+  expect print_plain_file(file_of("one two three"), 7, 2, 3).failure is none
   expect Stdout.out == "one two"
 }
 
 test "a file that has become shorter fails, after the text that it still has" {
   file = file_of("one \x1bC1\x07two")
-  simulate(only: [], () => {
-    expect print_plain_file(file, 100, each(1, 2, 4), 3) fails :read_failed(io.Error {
-      reason: :busy,
-      ..,
-    })
-  })
-
+  outcome = simulate(only: [], () => print_plain_file(file, 100, each(1, 2, 4), 3))
+  expect outcome.failure is some(io.Error { reason: :busy, .. })
   expect Stdout.out == "one two"
+  model.expect_outcome("one \x1bC1\x07two", outcome.stripper, Stdout.out)
 }
 
 test "a read that fails leaves just the text before it" {
@@ -54,11 +56,10 @@ test "a read that fails leaves just the text before it" {
   good_reads = each(0..8)
   for _ in 0..good_reads { Disk.read_at_yielding.answer_next(:ok(1)) }
   Disk.read_at_yielding.answer_next(:failed(:other))
-  simulate(only: [], () => {
-    expect print_plain_file(file, 10, 1, 3) fails :read_failed(_)
-  })
-
+  outcome = simulate(only: [], () => print_plain_file(file, 10, 1, 3))
+  expect outcome.failure is not none
   expect Stdout.out.size == Disk.read_at_yielding.calls[good_reads].args.at
+  expect outcome.stripper.position == Stdout.out.size
 }
 
 test "a write that fails stops every core" {
@@ -79,16 +80,14 @@ test "cores print the rest of standard input, however it's split" (seed: u32, st
   for i, piece in capture[start..].chunks(700) { Stdin.after(1ms * i, piece) }
 
   finished = simulate(only: [], () => print_plain_stdin(stripper, 500, 3))
-  model.expect_outcome(capture, finished, text + Stdout.out)
+  expect_whole(capture, finished, text + Stdout.out)
 }
 
 test "standard input that fails leaves the text before it" with Stdin = FakeStdin.new("lost") {
   Stdin.read_into.answer_next(:ok(4))
   Stdin.read_into.answer_next(:failed(:other))
-  simulate(only: [], () => {
-    expect print_plain_stdin(Stripper(), 4, 3) fails :read_failed(_)
-  })
-
+  outcome = simulate(only: [], () => print_plain_stdin(Stripper(), 4, 3))
+  expect outcome.failure is not none and outcome.stripper.position == 4
   expect Stdout.out == [0, 0, 0, 0]  // An answer that a test gives leaves the buffer as it was.
 }
 
@@ -96,20 +95,20 @@ test "cores drop a file's NULs, however they're scheduled" (seed: u32, size: u8)
   capture = model.padded_session(seed, 2000)
   file = file_of(capture)
   var printer = Printer(true)
-  stripper =
+  outcome =
     simulate(only: [], () => print_file(file, capture.size, edit printer, 30 + Int(size), 3))
   printer.finish()
 
   text = model.strip(capture).text
   expect Stdout.out == model.without_padding(text)
-  model.expect_outcome(capture, stripper, text)
+  expect_whole(capture, outcome, text)
 }
 
 test "a NUL that's held back goes from core to core, and outlasts a failed read" {
   file = file_of("\x1b\x00\x00T\x1b\x00\x00[\x1b\x00\x00")
   var printer = Printer(true)
   simulate(only: [], () => {
-    expect print_file(file, 100, edit printer, each(1, 2, 3), 3) fails :read_failed(_)
+    expect print_file(file, 100, edit printer, each(1, 2, 3), 3).failure is not none
   })
 
   printer.finish()
@@ -120,7 +119,9 @@ test "cores take over a NUL that's held back from the start of standard input"
     with Stdin = FakeStdin.new("T\x1b\x00\x00[\x1b\x00\x00") {
   var printer = Printer(true)
   printer.print("\x1b\x00")
-  _ = simulate(only: [], () => print_rest_of_stdin(Stripper(), edit printer, each(1, 2, 3), 3))
+  outcome =
+    simulate(only: [], () => print_rest_of_stdin(Stripper(), edit printer, each(1, 2, 3), 3))
+  expect outcome.failure is none
   printer.finish()
   expect Stdout.out == "\x1b\x00T\x1b[\x1b\x00"
 }

@@ -58,13 +58,13 @@ expect_as_text 'capture >> capture' 2
 cmp original capture
 
 # The file becomes shorter while the full pipe holds the program back. That's a failed read, which
-# leaves the rows before it, and none for the sequence that now ends the file.
+# ends the capture there, so the sequence that now ends the file is cut off.
 run --list all capture | {
   dd bs=1 count=1 2> /dev/null
   dd of=capture bs=1 count=0 seek=$((27 * 100000 + 20)) 2> /dev/null
   cat
 } > out
-head -n 300002 expected | cmp - out
+{ head -n 300002 expected; printf '2700017\t3\t100001\t7\tcut\tTl\n'; } | cmp - out
 grep -q busy err
 grep -qx 'exit 2' err
 
