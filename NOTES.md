@@ -25,6 +25,7 @@
 11. Whatever a capture holds, it can't forge a row or a field, or put a control byte into a field.
 12. The report and the exit code for my capture are the same with `--drop-nul` as without it.
 13. Whatever was dropped from the bytes that were read is reported, even if a read then fails.
+14. Exit code 0 or 1 means that my capture file's size and time didn't change while it was read.
 
 ## Other rules
 - A capture is bytes. It needn't be UTF-8, and line endings aren't converted.
@@ -35,7 +36,7 @@
 - `--drop-nul` leaves one NUL after an ESC that would otherwise be followed by a letter, by another
   ESC or by the end of the output, even if a failed read is what ends it. The ESC is printed at
   once, and the NUL when what follows is known.
-- A file is read up to the size that it had at the start. If it becomes shorter, that's a failed
-  read. But standard input that's been partly read, or is open for writing too, is read like a pipe:
-  up to wherever it turns out to end.
+- If a file changed and a read of it failed too, the failure's message comes first, and then the
+  change's. But a read that only found the file shorter has no message of its own.
+- If a file's size and time can't be found when reading ends, that's a failed read.
 - `seqstrip capture > capture` is refused, but the shell has emptied the capture by then.

@@ -21,7 +21,7 @@ capture's own file.
 |-|-|
 | 0 | Every sequence was whole |
 | 1 | Some were broken or cut off. The rest of the capture was still stripped and printed |
-| 2 | The command line is wrong, the capture couldn't be read, or it's also the output |
+| 2 | The command line is wrong, or the capture couldn't be read, changed as it was read, or is also the output |
 | 3 | The text, the list or the report couldn't be written. If its reader went away, the code is 141 |
 
 ## The format
@@ -46,6 +46,13 @@ A read that fails, as when a terminal hangs up or a connection is reset, ends th
 text or the list, and the report, are what the bytes before it would get as a whole capture. Then
 comes the failure's message, and the exit code is 2. If no byte was read, there's only the message.
 If the report can't be written, that's a failed write.
+
+A regular file, whether it's named or given by `< file`, is read up to the size that it had at the
+start. If its size or its modification time is different when reading ends, the output and the
+report for what was read are followed by `seqstrip: the capture changed while it was read`, and the
+exit code is 2. Renaming or removing it isn't a change. Standard input that's been partly read, or
+is open for writing too, is read like a pipe: up to wherever it turns out to end, with no such
+check.
 
 ## Leaving out NUL padding
 `--drop-nul` leaves NULs (0x00) out of the text, such as those that serial consoles and telnet pad
@@ -89,9 +96,8 @@ A row has six fields, with tabs between them:
   ours, so the text after one is dropped as a broken sequence, often to the line's end.
 - A blob's length is trusted. If damage makes it too large, the text after the payload is dropped
   with it, and the exit code is 0 unless the capture ends first.
-- A file that changes as it's read gets no warning. What's added is left out, and one that's
-  rewritten in place gives a mix of its old and new text. Only one that becomes shorter is noticed,
-  as a failed read with the message "it's busy".
+- A change that keeps both the file's size and its time is missed, and can give a mix of its old and
+  new text.
 
 ## What's proved
 **For a large capture, it isn't proved that the whole text and the report are right.** Cores take
@@ -100,8 +106,9 @@ turns at its chunks, and the proofs cover each turn, but not that the turns add 
 as a small one, though that choice isn't proved, and a long pipe on standard input is still large.
 `--list` has no such gap, at any size.
 
-The proofs take it that the capture doesn't change as it's read. They also rely on the claims of
-Stet's standard library, including those for its vector instructions.
+The proofs of the text, the list and the report take it that the capture doesn't change as it's
+read. All the proofs rely on the claims of Stet's standard library, including those for its vector
+instructions.
 
 **Of the one-byte-at-a-time state machine** (src/machine.stet, with claims in src/guarantees.stet):
 - Bytes outside any sequence are kept, unaltered and in order.
@@ -118,18 +125,21 @@ Stet's standard library, including those for its vector instructions.
   changes no count or offset.
 - It always ends, and doesn't panic on a capture of up to 64 PiB.
 
-**Of the command** (src/main.stet, src/report.stet), once it has accepted the command line and found
-that the capture isn't also the output:
+**Of the command** (src/main.stet, src/capture_file.stet, src/report.stet), once it has accepted the
+command line and found that the capture isn't also the output:
 - For a small capture, it prints exactly the machine's text, less any NULs that `--drop-nul` leaves
   out, however its reads are split, unless a write fails. The same goes for the first 4 MiB of a
   longer pipe.
 - Once all of a small capture's text is printed, standard error gets exactly its counts, if they're
-  asked for, and its reports of broken and cut-off sequences. The exit code is 1 if there's such a
-  report, or else 0. If standard error won't take them, that's a failed write.
+  asked for, and its reports of broken and cut-off sequences. Unless a read failed or the file
+  changed, the exit code is 1 if there's such a report, or else 0. If standard error won't take
+  them, that's a failed write.
 - If a read of a small capture fails, its text and its report are exactly those of the bytes before
   that read. The report is only left out if there were none.
 - A failed read or write exits with 2, 3 or 141, and never with 0 or 1. Which of the three it gets
   is only tested. For a large capture, it's also only tested that the cores pass a failure on.
+- For a regular file of any size, it exits with 0 or 1 only if the size and the time that it finds
+  when reading ends are those that it found on opening the file. What was read is still reported.
 - It writes to no file but standard output and standard error.
 
 **Of `--drop-nul`** (src/padding.stet and src/printer.stet, with claims in src/unpadded.stet),
@@ -167,6 +177,8 @@ wherever the text is split into chunks:
   test/cores.sh and test/pipes.sh try it on the built program.
 - With `--drop-nul`, that a large capture's whole text and report are right, including a NUL
   that's held back from one chunk to the next or to the end (src/relay.tests, test/drop_nul.sh).
+- The message for a file that changed, what's printed before it, and that renaming or removing a
+  file isn't a change (test/changes.sh).
 - That a file's size is found rightly, and so which captures count as large.
 - That a capture is refused if the output is redirected to its own file, and that others aren't
   (test/own_output.sh, test/list.sh). If a pipe stands between the two, nothing is refused.

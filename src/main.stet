@@ -8,6 +8,7 @@ import cores
 import io
 import system
 import ./capture
+import ./capture_file { CaptureFile }
 import ./lister { Lister }
 import ./listing
 import ./pieces
@@ -52,14 +53,11 @@ spec fn has_printed(bytes: [u8], first: Printer, printer: Printer) -> Bool {
 }
 
 // True if every read of the capture has agreed with `contents`.
-spec fn is_capture(path: Path?, contents: [u8]) -> Bool {
-  if path is some(named) {
-    io.holds(named.display(), contents)
+spec fn is_capture(opened: CaptureFile?, contents: [u8]) -> Bool {
+  if opened is some(found) {
+    io.holds(found.file.name, contents)
   } else {
-    (every io.stdin() returned input { io.holds(input.name, contents) })
-      and every io.open_stdin() returned opened {
-        if opened is some(file) { io.holds(file.name, contents) }
-      }
+    every io.stdin() returned input { io.holds(input.name, contents) }
   }
 }
 
@@ -163,23 +161,16 @@ fn print_chunks(
   Outcome { stripper }
 }
 
-// Returns none for standard input, unless that's redirected from a file.
-fn open(path: Path?) -> io.File? {
-  if path is some(name) { io.open(name) } else { io.open_stdin() }
-}
-
 // What's left to do after `start`.
-type Work = finished(Outcome) | whole_file(io.File, size: Size) | rest_of_stdin(Stripper)
+type Work = finished(Outcome) | whole_file(read io.File, size: Size) | rest_of_stdin(Stripper)
 
 // Prints the text on one core, unless the capture is large. Standard input has no size, so that's
 // printed until it turns out to be.
-fn start(path: Path?, edit printer: Printer) -> Work {
+fn start(opened: CaptureFile?, edit printer: Printer) -> Work {
   claim never uses files except [files.read]
 
   // It turns no capture down.
-  claim if fails {
-    open failed _ or io.File.stat failed _ or print_chunks failed _
-  }
+  claim if fails { print_chunks failed _ }
 
   // A read's failure is passed on, with all that was read before it.
   claim every print_chunks(_, _, _) returned outcome {
@@ -190,12 +181,12 @@ fn start(path: Path?, edit printer: Printer) -> Work {
 
   // Whatever sizes the reads have, the text and the counts are those of all that was read.
   claim every contents: List<u8> {
-    if succeeds and is_capture(path, contents) {
+    if succeeds and is_capture(opened, contents) {
       match result {
         :finished(outcome) => is_outcome_of(outcome, contents)
           and has_printed(read_part(outcome, contents), old printer, printer)
         :whole_file(_, size) => size >= large_size and io.printed() == [] and printer == old printer
-        :rest_of_stdin(stripper) => path is none
+        :rest_of_stdin(stripper) => opened is none
           and large_size <= stripper.position <= contents.size
           and has_printed(contents[..stripper.position], old printer, printer)
           and stripper.has_read(contents[..stripper.position])
@@ -203,8 +194,7 @@ fn start(path: Path?, edit printer: Printer) -> Work {
     }
   }
 
-  opened = open(path) catch e { fail Failure.read_failed(e) }
-  file = take opened else {
+  some(CaptureFile { file, first }) = opened else {
     var input = io.stdin()
     outcome = print_chunks(edit input, edit printer, large_size)
     return if outcome.failure is not none or outcome.stripper.position < large_size {
@@ -214,22 +204,21 @@ fn start(path: Path?, edit printer: Printer) -> Work {
     }
   }
 
-  stat = file.stat() catch e { fail Failure.read_failed(e) }
-  if stat.kind is :file and Size.of(stat.size) is some(size) and size >= large_size {
+  if first.kind is :file and Size.of(first.size) is some(size) and size >= large_size {
     if cores.count() > 1 { return :whole_file(file, size) }
   }
 
-  var input = file.into_reader()
+  var input = file.reader()
   :finished(print_chunks(edit input, edit printer))
 }
 
-fn print_all_chunks(path: Path?, edit printer: Printer) -> Outcome {
+fn print_all_chunks(opened: CaptureFile?, edit printer: Printer) -> Outcome {
   claim never uses files except [files.read]
 
   // If `start` finishes, nothing else is printed, and its answer is the one that's reported.
   claim never uses Stdout except [start, relay.print_file, relay.print_rest_of_stdin]
   claim start.calls.size == 1
-  claim before start(given, first) { identical(given, path) and first == old printer }
+  claim before start(given, first) { identical(given, opened) and first == old printer }
   claim before relay.print_file(_, size, given, _, _) {
     any start(_, left) returned :whole_file(_, found) { size == found and given == left }
   }
@@ -249,7 +238,7 @@ fn print_all_chunks(path: Path?, edit printer: Printer) -> Outcome {
       or relay.print_rest_of_stdin returned result
   }
 
-  match start(path, edit printer) {
+  match start(opened, edit printer) {
     :finished(outcome) => outcome
     :whole_file(file, size) => relay.print_file(
       file,
@@ -269,14 +258,14 @@ fn print_all_chunks(path: Path?, edit printer: Printer) -> Outcome {
   }
 }
 
-fn print_text(path: Path?, drops_nul: Bool) -> Outcome {
+fn print_text(opened: CaptureFile?, drops_nul: Bool) -> Outcome {
   claim never uses files except [files.read]
 
   // The text is printed once, by a new Printer. `printer.prints_all` says what that adds up to.
   claim never uses Stdout except [print_all_chunks, Printer.finish]
   claim print_all_chunks.calls.size == 1
   claim before print_all_chunks(given, first) {
-    identical(given, path) and first == Printer(drops_nul)
+    identical(given, opened) and first == Printer(drops_nul)
   }
 
   // That Printer is then finished, even if a read has failed.
@@ -291,7 +280,7 @@ fn print_text(path: Path?, drops_nul: Bool) -> Outcome {
   claim (fails :read_failed(_)) == (print_all_chunks failed :read_failed(_))
 
   var printer = Printer(drops_nul)
-  outcome = print_all_chunks(path, edit printer)
+  outcome = print_all_chunks(opened, edit printer)
   printer.finish() catch e { fail Failure.write_failed(e) }
   outcome
 }
@@ -350,16 +339,15 @@ fn finish_rows(lister: Lister, failure: io.Error?) -> Outcome {
 }
 
 // The list is made on one core, however large the capture is.
-fn print_rows(path: Path?, kinds: [Kind]) -> Outcome {
+fn print_rows(opened: CaptureFile?, kinds: [Kind]) -> Outcome {
   claim never uses files except [files.read]
-  claim if fails { open failed _ or print_rows_of failed _ }
+  claim if fails { print_rows_of failed _ }
   claim if succeeds { print_rows_of returned result }
   claim every contents: List<u8> {
-    if succeeds and is_capture(path, contents) { has_listed(result, contents, kinds) }
+    if succeeds and is_capture(opened, contents) { has_listed(result, contents, kinds) }
   }
 
-  opened = open(path) catch e { fail Failure.read_failed(e) }
-  var input = if take opened is some(file) { file.into_reader() } else { io.stdin() }
+  var input = if opened is some(found) { found.file.reader() } else { io.stdin() }
   print_rows_of(edit input, kinds)
 }
 
@@ -376,57 +364,93 @@ fn kinds_to_list(options: Options) -> List<Kind>? {
   }
 }
 
-// If not one byte could be read, there's only the failure's message.
-spec fn has_report(outcome: Outcome) -> Bool {
-  outcome.stripper.position > 0 or outcome.failure is none
+// Once reading has ended, returns any reason why what was read mustn't pass for the capture.
+fn fault_in(outcome: Outcome, opened: CaptureFile?) -> Failure? {
+  claim (result is none)
+    == (outcome.failure is none and (opened is none or CaptureFile.has_changed returned false))
+  claim (result is some(:changed(_))) == (CaptureFile.has_changed returned true)
+  claim before CaptureFile.has_changed(asked) { opened is some(found) and identical(asked, found) }
+
+  has_changed = (opened is some(found) and found.has_changed()) catch e {
+    return :read_failed(outcome.failure else e)
+  }
+
+  if not has_changed { return :read_failed(try outcome.failure) }
+
+  // A read that finds the file shorter fails as busy, which adds nothing to the change.
+  :changed(if outcome.failure is some(e) and e.reason is not :busy { e } else { none })
 }
 
-fn run(options: Options, kinds: List<Kind>?) -> u8 {
-  // The report and the exit code are those of the capture that was printed.
-  claim never uses Stdout except [print_text, print_rows]
+// Reports what was read, and then fails if that mustn't pass for the capture.
+fn conclude(outcome: Outcome, opened: CaptureFile?, with_counts: Bool) -> u8 {
   claim never uses Stderr except [report.print]
-  claim print_text.calls.size == Int(kinds is none)
-  claim print_rows.calls.size == Int(kinds is not none)
-  claim before print_text(path, drops_nul) {
-    identical(path, options.file?.path()) and drops_nul == options.drop_nul
-  }
 
-  claim before print_rows(path, chosen) {
-    identical(path, options.file?.path()) and kinds is some(given) and chosen == given
-  }
-
-  // What was read is reported, even if a read then failed.
-  claim report.print.calls.size == Int(
-    (any print_text(_, _) returned outcome { has_report(outcome) })
-      or any print_rows(_, _) returned outcome { has_report(outcome) }
-  )
-  claim before report.print(stripper, with_counts) {
-    with_counts == options.counts
-      and ((any print_text(_, _) returned outcome { outcome.stripper == stripper })
-        or any print_rows(_, _) returned outcome { outcome.stripper == stripper })
+  // What was read is reported, even if a read then failed or the capture changed.
+  claim report.print.calls.size == Int(outcome.failure is none or outcome.stripper.position > 0)
+  claim before report.print(stripper, counts) {
+    stripper == outcome.stripper and counts == with_counts
   }
 
   claim if succeeds { report.print returned result }
-
-  // A failed read never passes for the capture's end.
-  claim every print_text(_, _) returned outcome { fails or outcome.failure is none }
-  claim every print_rows(_, _) returned outcome { fails or outcome.failure is none }
   claim if report.print failed _ { fails :write_failed(_) }
 
-  // Only a run that fails can have lost any of its report.
-  claim if succeeds { report.is_delivered() }
-
-  file = options.file?.path()
-  outcome = if kinds is some(wanted) {
-    print_rows(file, wanted)
-  } else {
-    print_text(file, options.drop_nul)
+  // Only a run that fails can have lost any of its report, or of its capture.
+  claim if succeeds { report.is_delivered() and outcome.failure is none }
+  claim if succeeds and opened is some(found) {
+    any CaptureFile.has_changed(asked) returned false { identical(asked, found) }
   }
 
-  if outcome.failure is some(e) and outcome.stripper.position == 0 { fail Failure.read_failed(e) }
-  code = report.print(outcome.stripper, options.counts) catch e { fail Failure.write_failed(e) }
-  if outcome.failure is some(e) { fail Failure.read_failed(e) }
+  fault = fault_in(outcome, opened)
+
+  // If not one byte could be read, there's only the message.
+  if fault is some(failure) and outcome.failure is not none and outcome.stripper.position == 0 {
+    fail failure
+  }
+
+  code = report.print(outcome.stripper, with_counts) catch e { fail Failure.write_failed(e) }
+  if fault is some(failure) { fail failure }
   code
+}
+
+fn run(options: Options, kinds: List<Kind>?) -> u8 {
+  // It opens the capture once, and prints that.
+  claim never uses Stdout except [print_text, print_rows]
+  claim capture_file.open.calls.size == 1
+  claim before capture_file.open(path) { identical(path, options.file?.path()) }
+  claim print_text.calls.size == Int(capture_file.open returned _ and kinds is none)
+  claim print_rows.calls.size == Int(capture_file.open returned _ and kinds is not none)
+  claim before print_text(opened, drops_nul) {
+    was_opened(opened) and drops_nul == options.drop_nul
+  }
+
+  claim before print_rows(opened, chosen) {
+    was_opened(opened) and kinds is some(given) and chosen == given
+  }
+
+  // The report and the exit code are those of the capture that was printed.
+  claim never uses Stderr except [conclude]
+  claim conclude.calls.size == Int(print_text returned _ or print_rows returned _)
+  claim before conclude(outcome, opened, with_counts) {
+    (print_text returned outcome or print_rows returned outcome)
+      and was_opened(opened)
+      and with_counts == options.counts
+  }
+
+  claim succeeds == (conclude returned _)
+  claim if succeeds { conclude returned result }
+
+  opened = capture_file.open(options.file?.path()) catch e { fail Failure.read_failed(e) }
+  outcome = if kinds is some(wanted) {
+    print_rows(opened, wanted)
+  } else {
+    print_text(opened, options.drop_nul)
+  }
+
+  conclude(outcome, opened, options.counts)
+}
+
+spec fn was_opened(opened: CaptureFile?) -> Bool {
+  any capture_file.open(_) returned found { identical(found, opened) }
 }
 
 // True if standard output is redirected to the capture's own file. If either can't be looked at, as
@@ -455,7 +479,7 @@ fn main() -> u8 {
   claim every run(_, _) returned code { result == code }
   claim every run(_, _) failed failure {
     match failure {
-      :read_failed(_) => result == 2
+      :read_failed(_) | :changed(_) => result == 2
       :write_failed(e) => result == if e.reason is :closed { 141 } else { 3 }
     }
   }
@@ -469,6 +493,10 @@ fn main() -> u8 {
   run(options, kinds) catch failure {
     match failure {
       :read_failed(e) => io.report(2, "seqstrip: {e}")
+      :changed(failed_read) => {
+        if failed_read is some(e) { Log.line("seqstrip: {e}") }
+        io.report(2, "seqstrip: the capture changed while it was read")
+      }
 
       // The reader has had all that it wants, as with `| head`.
       :write_failed(e) if e.reason is :closed => 141

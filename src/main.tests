@@ -435,3 +435,22 @@ test "a failed read ends a file there, whichever read it is"
   message = "seqstrip: \"capture\": the system reported an error\n"
   expect got == as_whole_capture(options, contents[..failed.args.at], message)
 }
+
+test "a change doesn't hide a read that failed for another reason"
+    with Fs, Disk, FileInfo, FileControl = FakeDisk.new() {
+  Fs.write_file("capture", "one two")
+  opened = capture_file.open("capture")
+  Fs.write_file("capture", "one")
+  (busy, other) = (io.error("capture", :busy), io.error("capture", :other))
+  expect fault_in(Outcome { stripper: Stripper(), failure: busy }, opened) == :changed(none)
+  expect fault_in(Outcome { stripper: Stripper(), failure: other }, opened) == :changed(other)
+}
+
+test "a file that can't be looked at when reading ends doesn't pass for unchanged"
+    with Fs, Disk, FileInfo, FileControl = FakeDisk.new() {
+  Fs.write_file("capture", "one two")
+  opened = capture_file.open("capture")
+  Disk.stat_file.answer_next(:failed(:other))
+  expect fault_in(Outcome { stripper: Stripper() }, opened)
+    == :read_failed(io.error("capture", :other))
+}

@@ -8,7 +8,10 @@ import ./printer { Printer }
 import ./stripper { Guess, Stripper, guess_margin, margin }
 import ./turns { Turns }
 
-pub type Failure = read_failed(io.Error) | write_failed(io.Error)
+pub type Failure =
+  | read_failed(io.Error)
+  | write_failed(io.Error)
+  | changed(io.Error?)  // the capture changed, and perhaps a read failed too
 
 // What came of reading a capture. A read that fails ends the capture there, so its failure comes
 // with the Stripper that has read the bytes before it, and has their damage to report.

@@ -65,7 +65,7 @@ run --list all capture | {
   cat
 } > out
 { head -n 300002 expected; printf '2700017\t3\t100001\t7\tcut\tTl\n'; } | cmp - out
-grep -q busy err
+grep -q 'the capture changed' err
 grep -qx 'exit 2' err
 
 # A size, an offset and a column that don't fit in 32 bits. Holes take no space on the disk.
