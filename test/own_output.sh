@@ -61,3 +61,8 @@ check '"$PROGRAM" capture < other >> other' 0 original
 
 # A device can be both, as a terminal is.
 check '"$PROGRAM" < /dev/null > /dev/null' 0 original
+
+# Nor may the report or a message go into the capture.
+check '"$PROGRAM" -c capture > out 2>> capture' 2 original
+check '"$PROGRAM" capture >> capture 2>&1' 2 original
+check '"$PROGRAM" capture 1<> capture 2>&1' 2 original
