@@ -17,7 +17,9 @@
 5. A sequence that's cut off at the end of the file is dropped and reported, and never shown as text.
 6. I never lose a line break, unless it's in a blob's payload.
 7. Exit code 0 or 1 means that all of the text or the list, and all of the report, was written.
-8. My capture never has its own text or list written into it.
+8. Nothing is written into my capture by standard output or standard error that's redirected
+   straight to it, where the system shows that. Only a wrong command line, or `--help`, is answered
+   wherever they go.
 9. `--list all` accounts for every removed byte exactly once: its stretches never overlap, and
    cutting them out of my capture leaves exactly the stripped text.
 10. The list agrees with the report: each class has as many rows as its count, and so do the broken
@@ -39,4 +41,4 @@
 - If a file changed and a read of it failed too, the failure's message comes first, and then the
   change's. But a read that only found the file shorter has no message of its own.
 - If a file's size and time can't be found when reading ends, that's a failed read.
-- `seqstrip capture > capture` is refused, but the shell has emptied the capture by then.
+- `seqstrip capture > capture` and `seqstrip capture 2> capture` are refused, but the shell has emptied the capture by then.

@@ -15,13 +15,14 @@ That prints `$ make ok`, and on standard error:
 
 `seqstrip [--counts] [--drop-nul | --list KINDS] [FILE]` reads standard input if FILE is missing or
 is `-`. It can't strip a capture in place, and refuses to run if its output is redirected to the
-capture's own file.
+capture's own file. If standard error is redirected there, it exits with 2 and writes nothing
+anywhere. A terminal may be both.
 
 | Exit code | Meaning |
 |-|-|
 | 0 | Every sequence was whole |
 | 1 | Some were broken or cut off. The rest of the capture was still stripped and printed |
-| 2 | The command line is wrong, or the capture couldn't be read, changed as it was read, or is also the output |
+| 2 | The command line is wrong, or the capture couldn't be read, changed as it was read, or is also the output or standard error |
 | 3 | The text, the list or the report couldn't be written. If its reader went away, the code is 141 |
 
 ## The format
@@ -180,8 +181,8 @@ wherever the text is split into chunks:
 - The message for a file that changed, what's printed before it, and that renaming or removing a
   file isn't a change (test/changes.sh).
 - That a file's size is found rightly, and so which captures count as large.
-- That a capture is refused if the output is redirected to its own file, and that others aren't
-  (test/own_output.sh, test/list.sh). If a pipe stands between the two, nothing is refused.
+- That a capture is refused if the output is redirected to its own file, or in silence if standard
+  error is, and that others aren't (test/own_output.sh, test/list.sh).
 - Parsing the options, telling a failed read from a failed write, and the messages for those.
 - That a row doesn't wait for later input, and that only the start of a long piece is kept.
 - That guesses are mostly right, and that blocks do most of the work. Only speed depends on these.

@@ -453,14 +453,23 @@ spec fn was_opened(opened: CaptureFile?) -> Bool {
   any capture_file.open(_) returned found { identical(found, opened) }
 }
 
-// True if standard output is redirected to the capture's own file. If either can't be looked at, as
-// on a system without /dev/stdout, this says no, and leaves any failure to the read or the write.
-fn is_own_output(path: Path?) -> Bool {
-  output = (io.stat("/dev/stdout") catch _ { none }) else return false
+const standard_output: Path = "/dev/stdout"
+const standard_error: Path = "/dev/stderr"
+
+// True if the stream is redirected to the capture's own file. If either can't be looked at, as on a
+// system without /proc, this says no, and leaves any failure to the read or the write.
+fn is_own_output(stream: Path, path: Path?) -> Bool {
+  output = (io.stat(stream) catch _ { none }) else return false
   input = (io.stat(path else "/dev/stdin") catch _ { none }) else return false
 
   // A terminal or a socket can be both without harm.
   output.kind is :file and output.is_same_file(input)
+}
+
+spec fn is_apart(stream: Path, options: Options) -> Bool {
+  any is_own_output(asked, path) returned false {
+    identical(asked, stream) and identical(path, options.file?.path())
+  }
 }
 
 fn main() -> u8 {
@@ -476,6 +485,11 @@ fn main() -> u8 {
       and any kinds_to_list(asked) returned found { identical(asked, options) and found == kinds }
   }
 
+  // It only does so once it has found that neither stream goes into the capture.
+  claim before run(options, _) {
+    is_apart(standard_output, options) and is_apart(standard_error, options)
+  }
+
   claim every run(_, _) returned code { result == code }
   claim every run(_, _) failed failure {
     match failure {
@@ -486,7 +500,11 @@ fn main() -> u8 {
 
   options = cli.read<Options>("seqstrip") catch e { return cli.report(e) }
   kinds = kinds_to_list(options) catch e { return cli.report(e) }
-  if is_own_output(options.file?.path()) {
+
+  // Even a refusal would be written into the capture.
+  if is_own_output(standard_error, options.file?.path()) { return 2 }
+
+  if is_own_output(standard_output, options.file?.path()) {
     return io.report(2, "seqstrip: the capture is also the output")
   }
 
