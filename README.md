@@ -24,6 +24,10 @@ anywhere. A terminal may be both.
 | 1 | Some were broken or cut off. The rest of the capture was still stripped and printed |
 | 2 | The command line is wrong, or the capture couldn't be read, changed as it was read, or is also the output or standard error |
 | 3 | The text, the list or the report couldn't be written. If its reader went away, the code is 141 |
+| 102 | The system ran out of threads, open files or memory. The output is incomplete, with no report |
+
+Only a capture of 4 MiB or more needs threads, and the open files that go with them. If it stops
+with 102, as it can under `ulimit -n 12` or a limit on processes, `STET_CORES=1` gets through.
 
 ## The format
 | Sequence | Class |
@@ -99,6 +103,8 @@ A row has six fields, with tabs between them:
   with it, and the exit code is 0 unless the capture ends first.
 - A change that keeps both the file's size and its time is missed, and can give a mix of its old and
   new text.
+- Input must be a stream of bytes. If standard input is a socket that delivers packets, a packet
+  over 4,096 bytes can be cut unnoticed.
 
 ## What's proved
 **For a large capture, it isn't proved that the whole text and the report are right.** Cores take

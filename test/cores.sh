@@ -51,6 +51,14 @@ for text in 1 7 13 20 29; do check $text 200000 200,000; done
 # The first damage is in a later chunk, which is stripped on a guess.
 check $((large + 300000)) 50000 50,000
 
+# One core gets through where there are too few open files for several.
+(
+  ulimit -n 12
+  STET_CORES=1
+  expect_report capture
+  cat capture | expect_report
+)
+
 # A write that fails is reported, and stops every core.
 if [ -w /dev/full ]; then
   "$PROGRAM" capture > /dev/full 2> err && code=0 || code=$?
