@@ -1,10 +1,7 @@
 # Notes
 
 ## Open questions about the spec
-- **May `--drop-nul` put a sequence into the output?** `ESC NUL T x BEL` is text, since a NUL isn't
-  a letter, but without its NUL it's a title. The ticket asks for every NUL to go and every other
-  byte to stay, and rule 4 says that no sequence is left. For now rule 4 wins, so one NUL stays on
-  just those inputs (see below), and `grep` will still call that output binary.
+None.
 
 ## Rules that must always hold
 1. I get, byte for byte, what the one-byte-at-a-time state machine gives for my capture, less any
@@ -41,4 +38,5 @@
 - If a file changed and a read of it failed too, the failure's message comes first, and then the
   change's. But a read that only found the file shorter has no message of its own.
 - If a file's size and time can't be found when reading ends, that's a failed read.
-- `seqstrip capture > capture` and `seqstrip capture 2> capture` are refused, but the shell has emptied the capture by then.
+- `seqstrip capture > capture` and `seqstrip capture 2> capture` are refused, but the shell has
+  emptied the capture by then.

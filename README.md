@@ -16,7 +16,7 @@ That prints `$ make ok`, and on standard error:
 `seqstrip [--counts] [--drop-nul | --list KINDS] [FILE]` reads standard input if FILE is missing or
 is `-`. It can't strip a capture in place, and refuses to run if its output is redirected to the
 capture's own file. If standard error is redirected there, it exits with 2 and writes nothing
-anywhere. A terminal may be both.
+anywhere. A terminal may be both. See Limits for what these checks miss.
 
 | Exit code | Meaning |
 |-|-|
@@ -66,7 +66,7 @@ standard error and the exit code are as they'd be without it. It can't be used w
 
 There's one exception, so that the output never holds a sequence. `ESC NUL T x BEL` is text, but
 without its NUL it would be a title. So one NUL stays after an ESC that would otherwise be followed
-by a letter, by another ESC or by the end of the output.
+by a letter, by another ESC or by the end of the output. `grep` still calls such output binary.
 
 ## Listing what was removed
 `--list KINDS` prints, in place of the text, a row for each removed piece of those kinds, in the
@@ -98,9 +98,13 @@ A row has six fields, with tabs between them:
 
 ## Limits
 - Captures are taken to have no ANSI sequences. ANSI's `ESC M` and `ESC c` look like the start of
-  ours, so the text after one is dropped as a broken sequence, often to the line's end.
-- A blob's length is trusted. If damage makes it too large, the text after the payload is dropped
-  with it, and the exit code is 0 unless the capture ends first.
+  ours, so the text after one is dropped as a broken sequence, often to the line's end. If a BEL
+  comes later on that line, they make a whole sequence, which isn't reported as damage.
+- A blob's length is trusted. If it's wrongly too large, the text after the payload is dropped with
+  it. That too is a whole sequence and not damage, unless the capture ends first.
+- The capture is protected only from output and messages that are redirected straight to it, where
+  the system shows that: not through a pipe, as in `seqstrip capture | tee -a capture`, or without
+  /proc. A wrong command line, or `--help`, is answered wherever they go.
 - A change that keeps both the file's size and its time is missed, and can give a mix of its old and
   new text.
 - Input must be a stream of bytes. If standard input is a socket that delivers packets, a packet

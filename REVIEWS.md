@@ -1,4 +1,5 @@
 # Reviews
+The owner has decided all nine of the questions below. README.md says what holds today.
 
 ## 2027-01-07, at 5a06b6e
 **No bug found.**

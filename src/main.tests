@@ -454,3 +454,44 @@ test "a file that can't be looked at when reading ends doesn't pass for unchange
   expect fault_in(Outcome { stripper: Stripper() }, opened)
     == :read_failed(io.error("capture", :other))
 }
+
+test "a wrong length, or an ANSI ESC M before a bell, makes a whole sequence" with scenarios {
+  with_tool(() => {
+    expect run_command("--list all", input: "a\x1bMkept?\x07b\n\x1bB13:abc$ rm -rf /\n")
+      == CommandResult {
+        stdout: table_of(["1|8|1|2|cursor|kept?", `11|18|2|1|blob|abc$ rm -rf /`]),
+      }
+  })
+}
+
+test "--drop-nul leaves the one NUL that keeps a title out of the output" with scenarios {
+  with_tool(() => {
+    expect run_command("--drop-nul", input: "a\x1b\x00\x00Tx\x07\x00b\n")
+      == CommandResult { stdout: "a\x1b\x00Tx\x07b\n" }
+  })
+}
+
+test "a capture that stays as it is gets its report, and no other message" with scenarios {
+  with_tool(() => {
+    write_file("still.cap", "\x1bTbuild\x07$ make \x1bC32\x07ok\n")
+    expect run_command("--counts still.cap") == CommandResult {
+      stdout: "$ make ok\n",
+      stderr: "cursor 0\ncolour 1\ntitle 1\nblob 0\nother 0\n",
+    }
+
+    expect run_command("--list all", input: hung_up) == CommandResult {
+      exit_code: 1,
+      stdout: table_of(["1|11|1|2|broken|Tlost text", "13|4|2|1|colour|1", "18|5|2|2|cut|Tcut"]),
+      stderr: "seqstrip: dropped 1 broken sequence, the first at offset 1\n"
+        + "seqstrip: dropped a sequence cut off at the end: 5 bytes from offset 18\n",
+    }
+  })
+}
+
+test "a folder gets only its message, with no counts" with scenarios {
+  with_tool(() => {
+    write_file("logs/a.cap", "a\x1bC1\x07b\n")
+    expect run_command("--counts logs")
+      == CommandResult { exit_code: 2, stderr: "seqstrip: \"logs\": it's a folder\n" }
+  })
+}
