@@ -22,9 +22,9 @@ anywhere. A terminal may be both. See Limits for what these checks miss.
 |-|-|
 | 0 | Every sequence was whole |
 | 1 | Some were broken or cut off. The rest of the capture was still stripped and printed |
-| 2 | The command line is wrong, or the capture couldn't be read, changed as it was read, or is also the output or standard error |
+| 2 | The command line is wrong. Or the capture couldn't be read, changed, or is also an output |
 | 3 | The text, the list or the report couldn't be written. If its reader went away, the code is 141 |
-| 102 | The system ran out of threads, open files or memory. The output is incomplete, with no report |
+| 102 | A thread couldn't be started, or memory ran out. The output is incomplete, with no report |
 
 Only a capture of 4 MiB or more needs threads, and the open files that go with them. If it stops
 with 102, as it can under `ulimit -n 12` or a limit on processes, `STET_CORES=1` gets through.
@@ -166,7 +166,8 @@ wherever the text is split into chunks:
   exactly those of the bytes before it.
 - The pieces never overlap, and cutting them all out of the capture leaves exactly the text.
 - Each class has as many pieces as its count, and so do the broken sequences. The report and the
-  exit code are exactly those of the capture, whichever kinds are chosen.
+  exit code are exactly those of the capture, whichever kinds are chosen, unless a read or a write
+  fails or the file changes.
 - Whatever a piece holds, its row is one line of six fields, and no field has a control byte.
 
 **Of each core, on a large capture** (src/relay.stet):

@@ -394,6 +394,9 @@ fn conclude(outcome: Outcome, opened: CaptureFile?, with_counts: Bool) -> u8 {
   claim if succeeds { report.print returned result }
   claim if report.print failed _ { fails :write_failed(_) }
 
+  // Nothing else takes the place of the report's exit code.
+  claim succeeds == (fault_in returned none and report.print returned _)
+
   // Only a run that fails can have lost any of its report, or of its capture.
   claim if succeeds { report.is_delivered() and outcome.failure is none }
   claim if succeeds and opened is some(found) {
