@@ -23,6 +23,32 @@ test "it strips a file, or standard input" with scenarios {
   })
 }
 
+test "a file that's named is the capture, even if it's empty" with scenarios {
+  with_tool(() => {
+    write_file("empty.cap", "")
+    expect run_command("-c empty.cap", input: "not the capture\n")
+      == CommandResult { stderr: "cursor 0\ncolour 0\ntitle 0\nblob 0\nother 0\n" }
+  })
+}
+
+test "after --, a word that looks like an option is a file's name" with scenarios {
+  with_tool(() => {
+    write_file("-c", "a\x1bC1\x07b\n")
+    expect run_command("-- -c") == CommandResult { stdout: "ab\n" }
+  })
+}
+
+test "a second file is refused" with scenarios {
+  with_tool(() => {
+    write_file("a.cap", "a\n")
+    write_file("b.cap", "b\n")
+    expect run_command("a.cap b.cap") == CommandResult {
+      exit_code: 2,
+      stderr: "seqstrip: too many arguments for [FILE]: expected at most 1 (see --help)\n",
+    }
+  })
+}
+
 test "text is printed as it arrives, even around a sequence that's split" with scenarios {
   with_tool(() => {
     process = start_command("")
@@ -64,6 +90,26 @@ test "broken sequences are dropped and reported" with scenarios {
       exit_code: 1,
       stdout: "abc\nd",
       stderr: "seqstrip: dropped 2 broken sequences, the first at offset 2\n",
+    }
+  })
+}
+
+test "a length of 10^18 breaks its blob at the last digit" with scenarios {
+  with_tool(() => {
+    expect run_command("", input: "a\x1bB1000000000000000000:text\n") == CommandResult {
+      exit_code: 1,
+      stdout: "a0:text\n",
+      stderr: "seqstrip: dropped 1 broken sequence, the first at offset 1\n",
+    }
+  })
+}
+
+test "an ANSI colour is text, but a doubled introducer is a broken sequence" with scenarios {
+  with_tool(() => {
+    expect run_command("", input: "\x1b[31mred\x07 \x1b\x1bC0\x07Thidden\x07\n") == CommandResult {
+      exit_code: 1,
+      stdout: "\x1b[31mred\x07 Thidden\x07\n",
+      stderr: "seqstrip: dropped 1 broken sequence, the first at offset 10\n",
     }
   })
 }
@@ -183,6 +229,28 @@ test "--list leaves the byte that breaks a sequence out of its row" with scenari
   })
 }
 
+test "--list shows a blob with leading zeros as whole, and one with no length as broken"
+    with scenarios {
+  with_tool(() => {
+    input = "\x1bTone\r\n\x1bB0000000000000000000002:xyz\x1bB:q\n"
+    expect run_command("--list all", input: input) == CommandResult {
+      exit_code: 1,
+      stdout: table_of(["0|5|1|1|broken|Tone", "7|27|2|1|blob|xy", "35|2|2|2|broken|B"]),
+      stderr: "seqstrip: dropped 2 broken sequences, the first at offset 0\n",
+    }
+  })
+}
+
+test "--list shows a lower-case b or m as other" with scenarios {
+  with_tool(() => {
+    input = "\x1bb3:abc\x07x\x1bm\x07\x1bM\x07\x1bB1:\x07\n"
+    expect run_command("--list other --list blob -c", input: input) == CommandResult {
+      stdout: table_of(["0|8|1|1|other|b3:abc", "9|3|1|2|other|m", `15|5|1|2|blob|\x07`]),
+      stderr: "cursor 1\ncolour 0\ntitle 0\nblob 1\nother 2\n",
+    }
+  })
+}
+
 test "--list reports damage that it doesn't list" with scenarios {
   with_tool(() => {
     expect run_command("--list title", input: "ok\x1bC31 lost\nnext\n") == CommandResult {
@@ -280,6 +348,13 @@ test "--drop-nul makes no sequence, even of text that's brought together" with s
     input = "\x1b\x00\x00Tforged\x07 \x1b\x00\x1bC1\x07B9: \x1b\x00[0m \x1b\x00\x00"
     expect run_command("--drop-nul", input: input)
       == CommandResult { stdout: "\x1b\x00Tforged\x07 \x1b\x00B9: \x1b[0m \x1b\x00" }
+  })
+}
+
+test "--drop-nul keeps a NUL before a letter and at the end, but not before a [" with scenarios {
+  with_tool(() => {
+    expect run_command("--drop-nul", input: "\x1b\x00\x00[0m \x1b\x00\x1bC1\x07Tx \x1b\x00\x00")
+      == CommandResult { stdout: "\x1b[0m \x1b\x00Tx \x1b\x00" }
   })
 }
 
