@@ -44,3 +44,9 @@ pub fn CaptureFile.has_changed(self) -> Bool {
   now = @file.stat()
   now.size != @first.size or now.modified != @first.modified
 }
+
+// The failure of a read that finds the file shorter than it was. std/io has no reason of its own
+// for that, and an `io.Reader` gives `:busy`, so the cores do too.
+pub fn found_shorter(file: io.File) -> io.Error { file.error(:busy) }
+
+pub fn is_found_shorter(read_failure: io.Error) -> Bool { read_failure.reason is :busy }

@@ -11,9 +11,11 @@ import ./capture
 import ./capture_file { CaptureFile }
 import ./lister { Lister }
 import ./listing
+import ./outcome { Outcome }
+import ./output { WriteFailure }
 import ./pieces
 import ./printer { Printer, prints_on }
-import ./relay { Failure, Outcome }
+import ./relay
 import ./report
 import ./rows { Kind }
 import ./stripper { Stripper, reads_on }
@@ -70,7 +72,7 @@ spec fn read_part(outcome: Outcome, contents: [u8]) -> [u8] {
 spec fn is_outcome_of(outcome: Outcome, contents: [u8]) -> Bool {
   outcome.stripper.has_read(read_part(outcome, contents))
     and outcome.stripper.position <= contents.size
-    and (outcome.stripper.position == contents.size or outcome.failure is not none)
+    and (outcome.stripper.position == contents.size or outcome.read_failure is not none)
 }
 
 // True if the failure is that of a read, and there's only none if no read failed.
@@ -92,7 +94,8 @@ fn print_chunks(
   claim every contents: List<u8> {
     if succeeds and io.holds(name, contents) {
       result.stripper.position <= contents.size
-        and (result.stripper.position >= min(enough, contents.size) or result.failure is not none)
+        and (result.stripper.position >= min(enough, contents.size)
+          or result.read_failure is not none)
         and has_printed(read_part(result, contents), old printer, printer)
         and result.stripper.has_read(read_part(result, contents))
     }
@@ -104,8 +107,8 @@ fn print_chunks(
     result.stripper.position == input.position() and input.buffered().is_empty()
   }
 
-  claim if succeeds { is_read_failure(result.failure) }
-  claim if fails { (fails :write_failed(_)) and io.write_stdout failed _ }
+  claim if succeeds { is_read_failure(result.read_failure) }
+  claim if fails { (fails WriteFailure) and io.write_stdout failed _ }
 
   var stripper = Stripper(), text = List<u8>()
   while stripper.position < enough {
@@ -119,7 +122,7 @@ fn print_chunks(
       }
     }
 
-    size = input.fill(1) catch e { return Outcome { stripper, failure: e } }
+    size = input.fill(1) catch e { return Outcome { stripper, read_failure: e } }
     if size == 0 { break }
 
     spec earlier = stripper
@@ -155,7 +158,7 @@ fn print_chunks(
     }
 
     input.skip(size)
-    printer.print(text) catch e { fail Failure.write_failed(e) }
+    printer.print(text)
   }
 
   Outcome { stripper }
@@ -174,7 +177,9 @@ fn start(opened: CaptureFile?, edit printer: Printer) -> Work {
 
   // A read's failure is passed on, with all that was read before it.
   claim every print_chunks(_, _, _) returned outcome {
-    if outcome.failure is not none { succeeds and result is :finished(given) and given == outcome }
+    if outcome.read_failure is not none {
+      succeeds and result is :finished(given) and given == outcome
+    }
   }
 
   claim if succeeds and result is :finished(outcome) { print_chunks returned outcome }
@@ -197,7 +202,7 @@ fn start(opened: CaptureFile?, edit printer: Printer) -> Work {
   some(CaptureFile { file, first }) = opened else {
     var input = io.stdin()
     outcome = print_chunks(edit input, edit printer, large_size)
-    return if outcome.failure is not none or outcome.stripper.position < large_size {
+    return if outcome.read_failure is not none or outcome.stripper.position < large_size {
       :finished(outcome)
     } else {
       :rest_of_stdin(outcome.stripper)
@@ -274,14 +279,13 @@ fn print_text(opened: CaptureFile?, drops_nul: Bool) -> Outcome {
     any print_all_chunks(_, left) returned _ { finished == left }
   }
 
-  // A failure is never taken for an answer, or for another kind of failure.
+  // A failure is never taken for an answer.
   claim succeeds == (print_all_chunks returned _ and Printer.finish returned _)
   claim if succeeds { print_all_chunks returned result }
-  claim (fails :read_failed(_)) == (print_all_chunks failed :read_failed(_))
 
   var printer = Printer(drops_nul)
   outcome = print_all_chunks(opened, edit printer)
-  printer.finish() catch e { fail Failure.write_failed(e) }
+  printer.finish()
   outcome
 }
 
@@ -306,8 +310,8 @@ fn print_rows_of(edit input: io.Reader, kinds: [Kind]) -> Outcome {
     result.stripper.position == input.position() and input.buffered().is_empty()
   }
 
-  claim if succeeds { is_read_failure(result.failure) }
-  claim if fails { (fails :write_failed(_)) and io.write_stdout failed _ }
+  claim if succeeds { is_read_failure(result.read_failure) }
+  claim if fails { (fails WriteFailure) and io.write_stdout failed _ }
 
   var lister = Lister(kinds), out = ""
   loop {
@@ -324,18 +328,18 @@ fn print_rows_of(edit input: io.Reader, kinds: [Kind]) -> Outcome {
     out.clear()
     lister.feed(input.buffered(), edit out)
     input.skip(size)
-    io.write_stdout(out) catch e { fail Failure.write_failed(e) }
+    output.write(out)
   }
 }
 
 // Prints the row of any sequence that's cut off where reading ended.
-fn finish_rows(lister: Lister, failure: io.Error?) -> Outcome {
+fn finish_rows(lister: Lister, read_failure: io.Error?) -> Outcome {
   proved require lister.is_in_step()
 
   var out = ""
   lister.finish(edit out)
-  io.write_stdout(out) catch e { fail Failure.write_failed(e) }
-  Outcome { stripper: lister.stripper, failure }
+  output.write(out)
+  Outcome { stripper: lister.stripper, read_failure }
 }
 
 // The list is made on one core, however large the capture is.
@@ -364,55 +368,67 @@ fn kinds_to_list(options: Options) -> List<Kind>? {
   }
 }
 
-// Once reading has ended, returns any reason why what was read mustn't pass for the capture.
-fn fault_in(outcome: Outcome, opened: CaptureFile?) -> Failure? {
+// Why what was read mustn't pass for the capture. It can be for both reasons.
+data Fault { read_failure: io.Error? = none, has_changed: Bool = false }
+
+// Once reading has ended, returns any fault in what was read.
+fn fault_in(outcome: Outcome, opened: CaptureFile?) -> Fault? {
   claim (result is none)
-    == (outcome.failure is none and (opened is none or CaptureFile.has_changed returned false))
-  claim (result is some(:changed(_))) == (CaptureFile.has_changed returned true)
+    == (outcome.read_failure is none and (opened is none or CaptureFile.has_changed returned false))
+  claim (result is some(fault) and fault.has_changed) == (CaptureFile.has_changed returned true)
   claim before CaptureFile.has_changed(asked) { opened is some(found) and identical(asked, found) }
 
+  read_failure = outcome.read_failure
   has_changed = (opened is some(found) and found.has_changed()) catch e {
-    return :read_failed(outcome.failure else e)
+    return Fault { read_failure: read_failure else e }
   }
 
-  if not has_changed { return :read_failed(try outcome.failure) }
+  // That a read found the file shorter adds nothing to the change.
+  if has_changed and read_failure is some(e) and capture_file.is_found_shorter(e) {
+    return Fault { has_changed }
+  }
 
-  // A read that finds the file shorter fails as busy, which adds nothing to the change.
-  :changed(if outcome.failure is some(e) and e.reason is not :busy { e } else { none })
+  if has_changed or read_failure is not none { Fault { read_failure, has_changed } } else { none }
 }
 
-// Reports what was read, and then fails if that mustn't pass for the capture.
+fn exit_after_fault(fault: Fault) -> u8 {
+  if fault.read_failure is some(e) { Log.line("seqstrip: {e}") }
+  if fault.has_changed { Log.line("seqstrip: the capture changed while it was read") }
+  2
+}
+
+// Reports what was read, and then any fault in it. Returns the exit code.
 fn conclude(outcome: Outcome, opened: CaptureFile?, with_counts: Bool) -> u8 {
   claim never uses Stderr except [report.print]
 
   // What was read is reported, even if a read then failed or the capture changed.
-  claim report.print.calls.size == Int(outcome.failure is none or outcome.stripper.position > 0)
+  claim report.print.calls.size
+    == Int(outcome.read_failure is none or outcome.stripper.position > 0)
   claim before report.print(stripper, counts) {
     stripper == outcome.stripper and counts == with_counts
   }
 
-  claim if succeeds { report.print returned result }
-  claim if report.print failed _ { fails :write_failed(_) }
+  claim fails == (report.print failed _)
+  claim if fails { fails WriteFailure }
 
-  // Nothing else takes the place of the report's exit code.
-  claim succeeds == (fault_in returned none and report.print returned _)
+  // A fault takes the place of the report's exit code, and nothing else does.
+  claim if succeeds { (result != 2) == (fault_in returned none) }
+  claim if succeeds and result != 2 { report.print returned result }
 
-  // Only a run that fails can have lost any of its report, or of its capture.
-  claim if succeeds { report.is_delivered() and outcome.failure is none }
-  claim if succeeds and opened is some(found) {
+  // Only a run that fails or exits with 2 can have lost any of its report, or of its capture.
+  claim if succeeds and result != 2 { report.is_delivered() and outcome.read_failure is none }
+  claim if succeeds and result != 2 and opened is some(found) {
     any CaptureFile.has_changed(asked) returned false { identical(asked, found) }
   }
 
-  fault = fault_in(outcome, opened)
+  fault = fault_in(outcome, opened) else return report.print(outcome.stripper, with_counts)
 
   // If not one byte could be read, there's only the message.
-  if fault is some(failure) and outcome.failure is not none and outcome.stripper.position == 0 {
-    fail failure
+  if outcome.read_failure is none or outcome.stripper.position > 0 {
+    _ = report.print(outcome.stripper, with_counts)
   }
 
-  code = report.print(outcome.stripper, with_counts) catch e { fail Failure.write_failed(e) }
-  if fault is some(failure) { fail failure }
-  code
+  exit_after_fault(fault)
 }
 
 fn run(options: Options, kinds: List<Kind>?) -> u8 {
@@ -439,10 +455,14 @@ fn run(options: Options, kinds: List<Kind>?) -> u8 {
       and with_counts == options.counts
   }
 
-  claim succeeds == (conclude returned _)
-  claim if succeeds { conclude returned result }
+  claim succeeds == (conclude returned _ or capture_file.open failed _)
+  claim every conclude(_, _, _) returned code { succeeds and result == code }
+  claim if capture_file.open failed _ { succeeds and result == 2 }
 
-  opened = capture_file.open(options.file?.path()) catch e { fail Failure.read_failed(e) }
+  opened = capture_file.open(options.file?.path()) catch e {
+    return exit_after_fault(Fault { read_failure: e })
+  }
+
   outcome = if kinds is some(wanted) {
     print_rows(opened, wanted)
   } else {
@@ -495,10 +515,7 @@ fn main() -> u8 {
 
   claim every run(_, _) returned code { result == code }
   claim every run(_, _) failed failure {
-    match failure {
-      :read_failed(_) | :changed(_) => result == 2
-      :write_failed(e) => result == if e.reason is :closed { 141 } else { 3 }
-    }
+    result == if failure.error.reason is :closed { 141 } else { 3 }
   }
 
   options = cli.read<Options>("seqstrip") catch e { return cli.report(e) }
@@ -512,16 +529,8 @@ fn main() -> u8 {
   }
 
   run(options, kinds) catch failure {
-    match failure {
-      :read_failed(e) => io.report(2, "seqstrip: {e}")
-      :changed(failed_read) => {
-        if failed_read is some(e) { Log.line("seqstrip: {e}") }
-        io.report(2, "seqstrip: the capture changed while it was read")
-      }
-
-      // The reader has had all that it wants, as with `| head`.
-      :write_failed(e) if e.reason is :closed => 141
-      :write_failed(e) => io.report(3, "seqstrip: the output is incomplete: {e}")
-    }
+    // The reader has had all that it wants, as with `| head`.
+    if failure.error.reason is :closed { return 141 }
+    io.report(3, "seqstrip: the output is incomplete: {failure.error}")
   }
 }

@@ -410,14 +410,14 @@ FailingStdin is Stdin {
 test "a read that fails leaves the rows before it, and a cut row"
     with Stdin = FailingStdin { input: "a\x1bC1\x07\x1bTcut".bytes },
       Stdout, Console = FakeStdout.new() {
-  expect print_rows(none, Kind.all).failure is not none
+  expect print_rows(none, Kind.all).read_failure is not none
   expect Stdout.out == table_of(["1|4|1|2|colour|1", "5|5|1|2|cut|Tcut"])
 }
 
 test "with --drop-nul, a read that fails leaves the text before it, and no bare introducer"
     with Stdin = FailingStdin { input: "a\x00b\x1b\x00\x00".bytes },
       Stdout, Console = FakeStdout.new() {
-  expect print_text(none, true).failure is not none
+  expect print_text(none, true).read_failure is not none
   expect Stdout.out == "ab\x1b\x00"
 }
 
@@ -459,7 +459,7 @@ test "a report that can't be written after a failed read is a failed write"
       Stdout, Console = FakeStdout.new(),
       Stderr = FakeStderr { fails: true } {
   options = Options { file: none, counts: false, drop_nul: false, list: [] }
-  expect run(options, none) fails :write_failed(_)
+  expect run(options, none) fails WriteFailure { .. }
 }
 
 fn each_output() -> List<Text> {
@@ -517,8 +517,10 @@ test "a change doesn't hide a read that failed for another reason"
   opened = capture_file.open("capture")
   Fs.write_file("capture", "one")
   (busy, other) = (io.error("capture", :busy), io.error("capture", :other))
-  expect fault_in(Outcome { stripper: Stripper(), failure: busy }, opened) == :changed(none)
-  expect fault_in(Outcome { stripper: Stripper(), failure: other }, opened) == :changed(other)
+  expect fault_in(Outcome { stripper: Stripper(), read_failure: busy }, opened)
+    == Fault { has_changed: true }
+  expect fault_in(Outcome { stripper: Stripper(), read_failure: other }, opened)
+    == Fault { read_failure: other, has_changed: true }
 }
 
 test "a file that can't be looked at when reading ends doesn't pass for unchanged"
@@ -527,7 +529,7 @@ test "a file that can't be looked at when reading ends doesn't pass for unchange
   opened = capture_file.open("capture")
   Disk.stat_file.answer_next(:failed(:other))
   expect fault_in(Outcome { stripper: Stripper() }, opened)
-    == :read_failed(io.error("capture", :other))
+    == Fault { read_failure: io.error("capture", :other) }
 }
 
 test "a wrong length, or an ANSI ESC M before a bell, makes a whole sequence" with scenarios {

@@ -1,5 +1,6 @@
 // Writes the text to standard output a chunk at a time, with or without its NULs.
 import io
+import ./output
 import ./padding
 
 pub type Printer { pub readonly drops_nul: Bool, mode: padding.Mode = :plain }
@@ -40,7 +41,7 @@ pub fn Printer.print(edit self, text: [u8]) {
   claim self == (old self).after(text)
   claim if succeeds { io.printed() == (old self).output_for(text) }
 
-  if @drops_nul { io.write_stdout(padding.drop(edit @mode, text)) } else { io.write_stdout(text) }
+  if @drops_nul { output.write(padding.drop(edit @mode, text)) } else { output.write(text) }
 }
 
 // Prints anything that's still held back, once there's no more text.
@@ -49,5 +50,5 @@ pub fn Printer.finish(self) {
   claim if @ending().is_empty() { succeeds }
 
   ending = padding.ending(@mode)
-  if not ending.is_empty() { io.write_stdout(ending) }
+  if not ending.is_empty() { output.write(ending) }
 }

@@ -4,18 +4,12 @@
 import cores
 import io
 import system { FsError }
+import ./capture_file
+import ./outcome { Outcome }
+import ./output { WriteFailure }
 import ./printer { Printer }
 import ./stripper { Guess, Stripper, guess_margin, margin }
 import ./turns { Turns }
-
-pub type Failure =
-  | read_failed(io.Error)
-  | write_failed(io.Error)
-  | changed(io.Error?)  // the capture changed, and perhaps a read failed too
-
-// What came of reading a capture. A read that fails ends the capture there, so its failure comes
-// with the Stripper that has read the bytes before it, and has their damage to report.
-pub data Outcome { stripper: Stripper, failure: io.Error? = none }
 
 pub type ChunkSize = Int where 1 <= it <= 1 << 30
 
@@ -38,11 +32,25 @@ fn Holder.get_printer(self) -> Printer { @printer }
 
 fn Holder.set_printer(edit self, printer: Printer) { @printer = printer }
 
-// Returns what the cores had read when one of them failed, unless it was a write that failed. A
-// core only gives up on a read in that read's turn, so the baton has all that came before it.
-fn outcome_after(failure: Failure) -> Outcome {
-  :read_failed(e) = failure else fail failure
-  Outcome { stripper: Baton.get(), failure: e }
+// Runs `work` on each core, and returns what they read. A core only gives up on a read in that
+// read's turn, so the baton has all that came before it. Even then, `printer` is left as the last
+// turn left it, since it may be holding something back.
+fn run_cores(
+  core_count: Int,
+  edit printer: Printer,
+  work: concurrent fn() fails io.Error | WriteFailure | turns.NoTurn,
+) -> Outcome {
+  require core_count <= 256
+
+  var read_failure: io.Error? = none
+  cores.each(core_count, _ => {
+    work() catch turns.NoTurn(_) {}
+  }) catch io.Error(e) {
+    read_failure = e
+  }
+
+  printer = Baton.get_printer()
+  Outcome { stripper: Baton.get(), read_failure }
 }
 
 // Prints a chunk's text, and leaves the Stripper that has read it for the next turn.
@@ -58,7 +66,7 @@ fn pass_on(stripper: Stripper, text: [u8]) {
 
   Baton.set(stripper)
   var printer = Baton.get_printer()
-  printer.print(text) catch e { fail Failure.write_failed(e) }
+  printer.print(text)
   Baton.set_printer(printer)
 }
 
@@ -116,7 +124,7 @@ fn Slot.fetch(edit self, file: io.File) -> Size {
   proved require @guess is none
   claim if succeeds { guess_margin + result <= @buffer.size }
 
-  file.read_at(@at, edit @buffer[guess_margin..]) catch e { fail Failure.read_failed(e) }
+  file.read_at(@at, edit @buffer[guess_margin..])
 }
 
 // Waits for the chunk's turn, if there's a chunk, and prints its text.
@@ -132,9 +140,7 @@ fn Slot.print(edit self, file: io.File) {
   if not (guess is some(made) and print_guess(edit stripper, made, edit @buffer)) {
     end = guess_margin + @fetch(file)
     print_chunk(edit stripper, edit @buffer[guess_margin - margin..end])
-
-    // The file has become shorter, which is a failure for an `io.Reader` too.
-    if end < @buffer.size { fail Failure.read_failed(file.error(:busy)) }
+    if end < @buffer.size { fail capture_file.found_shorter(file) }
 
     if stripper.mode is :payload(remaining) { @payload_end = stripper.position + remaining }
   }
@@ -201,8 +207,7 @@ fn work_on_file(file: io.File, size: Size, chunk_size: ChunkSize) {
   }
 }
 
-// Prints the text of the file's first `size` bytes. Even if a read fails, `printer` is left as the
-// last turn left it, since it may be holding something back.
+// Prints the text of the file's first `size` bytes.
 pub fn print_file(
   file: io.File,
   size: Size,
@@ -213,17 +218,12 @@ pub fn print_file(
   require core_count <= 256
 
   with Printing = Turns(), Baton = Holder { stripper: Stripper(), printer } {
-    cores.each(core_count, _ => {
-      work_on_file(file, size, chunk_size) catch turns.NoTurn(_) {}
-    }) catch failure {
-      printer = Baton.get_printer()
-      return outcome_after(failure)
+    outcome = run_cores(core_count, edit printer, () => work_on_file(file, size, chunk_size))
+    if outcome.read_failure is none and outcome.stripper.position != size {
+      panic("every chunk has had its turn")
     }
 
-    printer = Baton.get_printer()
-    stripper = Baton.get()
-    if stripper.position != size { panic("every chunk has had its turn") }
-    Outcome { stripper }
+    outcome
   }
 }
 
@@ -276,7 +276,7 @@ fn work_on_stdin(chunk_size: ChunkSize) {
     turns.wait_for(Reading, number)
     size = read_stdin(edit buffer[margin..]) catch reason {
       turns.wait_for(Printing, number)
-      fail Failure.read_failed(io.Error { path: "standard input", reason })
+      fail io.Error { path: "standard input", reason }
     }
 
     if size == 0 { return Reading.close() }
@@ -290,7 +290,6 @@ fn work_on_stdin(chunk_size: ChunkSize) {
 }
 
 // Prints the text of what's left of standard input, as it arrives. `stripper` has read its start.
-// Here too, `printer` is left as the last turn left it.
 pub fn print_rest_of_stdin(
   stripper: Stripper,
   edit printer: Printer,
@@ -300,14 +299,6 @@ pub fn print_rest_of_stdin(
   require core_count <= 256
 
   with Reading = Turns(), Printing = Turns(), Baton = Holder { stripper, printer } {
-    cores.each(core_count, _ => {
-      work_on_stdin(chunk_size) catch turns.NoTurn(_) {}
-    }) catch failure {
-      printer = Baton.get_printer()
-      return outcome_after(failure)
-    }
-
-    printer = Baton.get_printer()
-    Outcome { stripper: Baton.get() }
+    run_cores(core_count, edit printer, () => work_on_stdin(chunk_size))
   }
 }

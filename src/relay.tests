@@ -20,7 +20,7 @@ fn print_plain_stdin(stripper: Stripper, chunk_size: ChunkSize, core_count: Int)
 
 // Compares what came of reading a capture to its end, and its text, with the model.
 fn expect_whole(capture: [u8], outcome: Outcome, text: [u8]) {
-  expect outcome.failure is none
+  expect outcome.read_failure is none
   model.expect_outcome(capture, outcome.stripper, text)
 }
 
@@ -33,20 +33,20 @@ test "cores print a file's text in order, however they're scheduled" (seed: u32,
 
 test "a long payload that looks like text is only guessed wrong once in each slot" {
   capture = concat(["a\x1bB30000:", "some text\n".repeat(3000), "b\x1bC1\x07c"])
-  expect print_plain_file(file_of(capture), capture.size, 1000, 1).failure is none
+  expect print_plain_file(file_of(capture), capture.size, 1000, 1).read_failure is none
   expect Stdout.out == "abc"
   expect Disk.read_at_yielding.calls.size <= capture.size.ceil_div(1000) + 2
 }
 
 test "what's added to a file while it's read is left out" {
-  expect print_plain_file(file_of("one two three"), 7, 2, 3).failure is none
+  expect print_plain_file(file_of("one two three"), 7, 2, 3).read_failure is none
   expect Stdout.out == "one two"
 }
 
 test "a file that has become shorter fails, after the text that it still has" {
   file = file_of("one \x1bC1\x07two")
   outcome = simulate(only: [], () => print_plain_file(file, 100, each(1, 2, 4), 3))
-  expect outcome.failure is some(io.Error { reason: :busy, .. })
+  expect outcome.read_failure == io.error("capture", :busy)
   expect Stdout.out == "one two"
   model.expect_outcome("one \x1bC1\x07two", outcome.stripper, Stdout.out)
 }
@@ -57,7 +57,7 @@ test "a read that fails leaves just the text before it" {
   for _ in 0..good_reads { Disk.read_at_yielding.answer_next(:ok(1)) }
   Disk.read_at_yielding.answer_next(:failed(:other))
   outcome = simulate(only: [], () => print_plain_file(file, 10, 1, 3))
-  expect outcome.failure is not none
+  expect outcome.read_failure is not none
   expect Stdout.out.size == Disk.read_at_yielding.calls[good_reads].args.at
   expect outcome.stripper.position == Stdout.out.size
 }
@@ -66,7 +66,7 @@ test "a write that fails stops every core" {
   file = file_of("abcdefghij")
   Stdout.write_unbuffered.answer_next(:failed(:closed))
   simulate(only: [], () => {
-    expect print_plain_file(file, 10, 1, 3) fails :write_failed(_)
+    expect print_plain_file(file, 10, 1, 3) fails WriteFailure { .. }
   })
 
   expect Stdout.write_unbuffered.calls.size == 1
@@ -87,7 +87,7 @@ test "standard input that fails leaves the text before it" with Stdin = FakeStdi
   Stdin.read_into.answer_next(:ok(4))
   Stdin.read_into.answer_next(:failed(:other))
   outcome = simulate(only: [], () => print_plain_stdin(Stripper(), 4, 3))
-  expect outcome.failure is not none and outcome.stripper.position == 4
+  expect outcome.read_failure is not none and outcome.stripper.position == 4
   expect Stdout.out == [0, 0, 0, 0]  // An answer that a test gives leaves the buffer as it was.
 }
 
@@ -108,7 +108,7 @@ test "a NUL that's held back goes from core to core, and outlasts a failed read"
   file = file_of("\x1b\x00\x00T\x1b\x00\x00[\x1b\x00\x00")
   var printer = Printer(true)
   simulate(only: [], () => {
-    expect print_file(file, 100, edit printer, each(1, 2, 3), 3).failure is not none
+    expect print_file(file, 100, edit printer, each(1, 2, 3), 3).read_failure is not none
   })
 
   printer.finish()
@@ -121,7 +121,7 @@ test "cores take over a NUL that's held back from the start of standard input"
   printer.print("\x1b\x00")
   outcome =
     simulate(only: [], () => print_rest_of_stdin(Stripper(), edit printer, each(1, 2, 3), 3))
-  expect outcome.failure is none
+  expect outcome.read_failure is none
   printer.finish()
   expect Stdout.out == "\x1b\x00T\x1b[\x1b\x00"
 }

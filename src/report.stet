@@ -2,6 +2,7 @@
 import io
 import ./capture
 import ./machine { Class }
+import ./output { WriteFailure }
 import ./stripper { Stripper }
 
 // The report that a capture should get, in terms of its bytes alone.
@@ -102,7 +103,7 @@ pub fn print(stripper: Stripper, with_counts: Bool) -> u8 {
   report = (if with_counts { counts(stripper) } else { "" }) + damage
 
   if not report.is_empty() and Stderr.write(report) is :failed(reason) {
-    fail io.Error { path: "standard error", reason }
+    fail WriteFailure { error: io.Error { path: "standard error", reason } }
   }
 
   if damage.is_empty() { 0 } else { 1 }
