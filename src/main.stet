@@ -11,8 +11,10 @@ import ./capture
 import ./capture_file { CaptureFile }
 import ./lister { Lister }
 import ./listing
+import ./options { Options, kinds_to_list }
 import ./outcome { Outcome }
 import ./output { WriteFailure }
+import ./own_output
 import ./pieces
 import ./printer { Printer, prints_on }
 import ./relay
@@ -29,23 +31,6 @@ const pipe_chunk_size = 128 << 10
 // More would mostly wait for their turns.
 const max_file_cores = 8
 const max_pipe_cores = 2
-
-// Strips control sequences from a terminal capture, and prints the text.
-data Options {
-  file: cli.FileOrDash?,  // the capture, or standard input if there's none
-  counts: Bool,           // report how many sequences of each class were removed
-  drop_nul: Bool,         // leave NUL padding out of the text
-
-  // list the removed pieces of these kinds, in place of the text. Join any of
-  // cursor, colour, title, blob, other, broken, cut and all with commas
-  list: List<Text>,
-}
-  where not drop_nul or list.is_empty(),
-    "--drop-nul can't be used with --list, which prints no text"
-
-Options is cli.Cli {
-  file as "FILE", counts as "-c --counts", drop_nul as "--drop-nul", list as "--list KINDS"
-}
 
 // True if all that's been printed is what `first` makes of these bytes' text, and that has left it
 // as `printer`.
@@ -355,19 +340,6 @@ fn print_rows(opened: CaptureFile?, kinds: [Kind]) -> Outcome {
   print_rows_of(edit input, kinds)
 }
 
-// Returns none if the text is wanted.
-fn kinds_to_list(options: Options) -> List<Kind>? {
-  claim if succeeds { (result is none) == options.list.is_empty() }
-  claim if succeeds and result is some(kinds) { rows.parse_kinds returned kinds }
-  claim fails == (rows.parse_kinds failed _)
-
-  if options.list.is_empty() { return none }
-  rows.parse_kinds(options.list.join(",")) catch e {
-    allowed = system.unquoted_line(Kind.all.map(kind => kind.name).join(", "))
-    fail cli.invalid("seqstrip", "--list takes {allowed} or all, and not {quoted_line(e.word)}")
-  }
-}
-
 // Why what was read mustn't pass for the capture. It can be for both reasons.
 data Fault { read_failure: io.Error? = none, has_changed: Bool = false }
 
@@ -476,25 +448,6 @@ spec fn was_opened(opened: CaptureFile?) -> Bool {
   any capture_file.open(_) returned found { identical(found, opened) }
 }
 
-const standard_output: Path = "/dev/stdout"
-const standard_error: Path = "/dev/stderr"
-
-// True if the stream is redirected to the capture's own file. If either can't be looked at, as on a
-// system without /proc, this says no, and leaves any failure to the read or the write.
-fn is_own_output(stream: Path, path: Path?) -> Bool {
-  output = (io.stat(stream) catch _ { none }) else return false
-  input = (io.stat(path else "/dev/stdin") catch _ { none }) else return false
-
-  // A terminal or a socket can be both without harm.
-  output.kind is :file and output.is_same_file(input)
-}
-
-spec fn is_apart(stream: Path, options: Options) -> Bool {
-  any is_own_output(asked, path) returned false {
-    identical(asked, stream) and identical(path, options.file?.path())
-  }
-}
-
 fn main() -> u8 {
   // It strips the capture once, unless the command line stops it or the capture is the output.
   claim never uses Stdout except [run, cli.read, cli.report]
@@ -502,7 +455,7 @@ fn main() -> u8 {
   claim run called
     or cli.read<Options> failed _
     or kinds_to_list failed _
-    or (is_own_output returned true and result == 2)
+    or (own_output.refuses returned true and result == 2)
   claim before run(options, kinds) {
     (any cli.read<Options>(_, _, _, _, _) returned given { identical(given, options) })
       and any kinds_to_list(asked) returned found { identical(asked, options) and found == kinds }
@@ -510,7 +463,7 @@ fn main() -> u8 {
 
   // It only does so once it has found that neither stream goes into the capture.
   claim before run(options, _) {
-    is_apart(standard_output, options) and is_apart(standard_error, options)
+    any own_output.refuses(path) returned false { identical(path, options.file?.path()) }
   }
 
   claim every run(_, _) returned code { result == code }
@@ -521,12 +474,7 @@ fn main() -> u8 {
   options = cli.read<Options>("seqstrip") catch e { return cli.report(e) }
   kinds = kinds_to_list(options) catch e { return cli.report(e) }
 
-  // Even a refusal would be written into the capture.
-  if is_own_output(standard_error, options.file?.path()) { return 2 }
-
-  if is_own_output(standard_output, options.file?.path()) {
-    return io.report(2, "seqstrip: the capture is also the output")
-  }
+  if own_output.refuses(options.file?.path()) { return 2 }
 
   run(options, kinds) catch failure {
     // The reader has had all that it wants, as with `| head`.
