@@ -9,6 +9,8 @@ import io
 import system
 import ./capture
 import ./capture_file { CaptureFile }
+import ./conclusion { conclude }
+import ./fault { Fault }
 import ./lister { Lister }
 import ./listing
 import ./options { Options, kinds_to_list }
@@ -18,7 +20,6 @@ import ./own_output
 import ./pieces
 import ./printer { Printer, prints_on }
 import ./relay
-import ./report
 import ./rows { Kind }
 import ./stripper { Stripper, reads_on }
 
@@ -340,69 +341,6 @@ fn print_rows(opened: CaptureFile?, kinds: [Kind]) -> Outcome {
   print_rows_of(edit input, kinds)
 }
 
-// Why what was read mustn't pass for the capture. It can be for both reasons.
-data Fault { read_failure: io.Error? = none, has_changed: Bool = false }
-
-// Once reading has ended, returns any fault in what was read.
-fn fault_in(outcome: Outcome, opened: CaptureFile?) -> Fault? {
-  claim (result is none)
-    == (outcome.read_failure is none and (opened is none or CaptureFile.has_changed returned false))
-  claim (result is some(fault) and fault.has_changed) == (CaptureFile.has_changed returned true)
-  claim before CaptureFile.has_changed(asked) { opened is some(found) and identical(asked, found) }
-
-  read_failure = outcome.read_failure
-  has_changed = (opened is some(found) and found.has_changed()) catch e {
-    return Fault { read_failure: read_failure else e }
-  }
-
-  // That a read found the file shorter adds nothing to the change.
-  if has_changed and read_failure is some(e) and capture_file.is_found_shorter(e) {
-    return Fault { has_changed }
-  }
-
-  if has_changed or read_failure is not none { Fault { read_failure, has_changed } } else { none }
-}
-
-fn exit_after_fault(fault: Fault) -> u8 {
-  if fault.read_failure is some(e) { Log.line("seqstrip: {e}") }
-  if fault.has_changed { Log.line("seqstrip: the capture changed while it was read") }
-  2
-}
-
-// Reports what was read, and then any fault in it. Returns the exit code.
-fn conclude(outcome: Outcome, opened: CaptureFile?, with_counts: Bool) -> u8 {
-  claim never uses Stderr except [report.print]
-
-  // What was read is reported, even if a read then failed or the capture changed.
-  claim report.print.calls.size
-    == Int(outcome.read_failure is none or outcome.stripper.position > 0)
-  claim before report.print(stripper, counts) {
-    stripper == outcome.stripper and counts == with_counts
-  }
-
-  claim fails == (report.print failed _)
-  claim if fails { fails WriteFailure }
-
-  // A fault takes the place of the report's exit code, and nothing else does.
-  claim if succeeds { (result != 2) == (fault_in returned none) }
-  claim if succeeds and result != 2 { report.print returned result }
-
-  // Only a run that fails or exits with 2 can have lost any of its report, or of its capture.
-  claim if succeeds and result != 2 { report.is_delivered() and outcome.read_failure is none }
-  claim if succeeds and result != 2 and opened is some(found) {
-    any CaptureFile.has_changed(asked) returned false { identical(asked, found) }
-  }
-
-  fault = fault_in(outcome, opened) else return report.print(outcome.stripper, with_counts)
-
-  // If not one byte could be read, there's only the message.
-  if outcome.read_failure is none or outcome.stripper.position > 0 {
-    _ = report.print(outcome.stripper, with_counts)
-  }
-
-  exit_after_fault(fault)
-}
-
 fn run(options: Options, kinds: List<Kind>?) -> u8 {
   // It opens the capture once, and prints that.
   claim never uses Stdout except [print_text, print_rows]
@@ -432,7 +370,7 @@ fn run(options: Options, kinds: List<Kind>?) -> u8 {
   claim if capture_file.open failed _ { succeeds and result == 2 }
 
   opened = capture_file.open(options.file?.path()) catch e {
-    return exit_after_fault(Fault { read_failure: e })
+    return conclusion.after_fault(Fault { read_failure: e })
   }
 
   outcome = if kinds is some(wanted) {
@@ -474,11 +412,7 @@ fn main() -> u8 {
   options = cli.read<Options>("seqstrip") catch e { return cli.report(e) }
   kinds = kinds_to_list(options) catch e { return cli.report(e) }
 
-  if own_output.refuses(options.file?.path()) { return 2 }
+  if own_output.refuses(options.file?.path()) { return conclusion.bad_capture }
 
-  run(options, kinds) catch failure {
-    // The reader has had all that it wants, as with `| head`.
-    if failure.error.reason is :closed { return 141 }
-    io.report(3, "seqstrip: the output is incomplete: {failure.error}")
-  }
+  run(options, kinds) catch failure { conclusion.after_write_failure(failure) }
 }

@@ -511,27 +511,6 @@ test "a failed read ends a file there, whichever read it is"
   expect got == as_whole_capture(options, contents[..failed.args.at], message)
 }
 
-test "a change doesn't hide a read that failed for another reason"
-    with Fs, Disk, FileInfo, FileControl = FakeDisk.new() {
-  Fs.write_file("capture", "one two")
-  opened = capture_file.open("capture")
-  Fs.write_file("capture", "one")
-  (busy, other) = (io.error("capture", :busy), io.error("capture", :other))
-  expect fault_in(Outcome { stripper: Stripper(), read_failure: busy }, opened)
-    == Fault { has_changed: true }
-  expect fault_in(Outcome { stripper: Stripper(), read_failure: other }, opened)
-    == Fault { read_failure: other, has_changed: true }
-}
-
-test "a file that can't be looked at when reading ends doesn't pass for unchanged"
-    with Fs, Disk, FileInfo, FileControl = FakeDisk.new() {
-  Fs.write_file("capture", "one two")
-  opened = capture_file.open("capture")
-  Disk.stat_file.answer_next(:failed(:other))
-  expect fault_in(Outcome { stripper: Stripper() }, opened)
-    == Fault { read_failure: io.error("capture", :other) }
-}
-
 test "a wrong length, or an ANSI ESC M before a bell, makes a whole sequence" with scenarios {
   with_tool(() => {
     expect run_command("--list all", input: "a\x1bMkept?\x07b\n\x1bB13:abc$ rm -rf /\n")
