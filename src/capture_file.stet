@@ -4,6 +4,15 @@ import io
 // `first` is how the file was before any of it was read.
 pub type CaptureFile { pub readonly file: io.File, pub readonly first: io.Stat }
 
+// True if every read of the capture has agreed with `contents`.
+pub spec fn is_capture(opened: CaptureFile?, contents: [u8]) -> Bool {
+  if opened is some(found) {
+    io.holds(found.file.name, contents)
+  } else {
+    every io.stdin() returned input { io.holds(input.name, contents) }
+  }
+}
+
 // Returns none for standard input, unless that's redirected from a file.
 pub fn open(path: Path?) -> CaptureFile? {
   claim never uses files except [io.open, io.open_stdin, io.File.stat]

@@ -8,16 +8,14 @@ import cores
 import io
 import system
 import ./capture
-import ./capture_file { CaptureFile }
+import ./capture_file { CaptureFile, is_capture }
 import ./conclusion { conclude }
 import ./fault { Fault }
-import ./lister { Lister }
-import ./listing
+import ./list_output { print_whole_list }
 import ./options { Options, kinds_to_list }
-import ./outcome { Outcome }
+import ./outcome { Outcome, is_outcome_of, is_read_failure, read_part }
 import ./output { WriteFailure }
 import ./own_output
-import ./pieces
 import ./printer { Printer, prints_on }
 import ./relay
 import ./rows { Kind }
@@ -38,32 +36,6 @@ const max_pipe_cores = 2
 spec fn has_printed(bytes: [u8], first: Printer, printer: Printer) -> Bool {
   text = capture.text_of(bytes)
   io.printed() == first.output_for(text) and printer == first.after(text)
-}
-
-// True if every read of the capture has agreed with `contents`.
-spec fn is_capture(opened: CaptureFile?, contents: [u8]) -> Bool {
-  if opened is some(found) {
-    io.holds(found.file.name, contents)
-  } else {
-    every io.stdin() returned input { io.holds(input.name, contents) }
-  }
-}
-
-// The start of `contents` that has been read.
-spec fn read_part(outcome: Outcome, contents: [u8]) -> [u8] {
-  contents[..min(outcome.stripper.position, contents.size)]
-}
-
-// True if the outcome is that of all of `contents`, or of its start if a read failed.
-spec fn is_outcome_of(outcome: Outcome, contents: [u8]) -> Bool {
-  outcome.stripper.has_read(read_part(outcome, contents))
-    and outcome.stripper.position <= contents.size
-    and (outcome.stripper.position == contents.size or outcome.read_failure is not none)
-}
-
-// True if the failure is that of a read, and there's only none if no read failed.
-spec fn is_read_failure(failure: io.Error?) -> Bool {
-  if failure is some(e) { io.Reader.fill failed e } else { not (io.Reader.fill failed _) }
 }
 
 // Prints the text of each chunk as soon as it's read, until the input ends, a read fails or it has
@@ -275,92 +247,26 @@ fn print_text(opened: CaptureFile?, drops_nul: Bool) -> Outcome {
   outcome
 }
 
-// True if all that's been printed is the list of what was read of `contents`.
-spec fn has_listed(outcome: Outcome, contents: [u8], kinds: [Kind]) -> Bool {
-  is_outcome_of(outcome, contents)
-    and io.printed() == listing.of(pieces.all_in(read_part(outcome, contents)), kinds)
-}
-
-// Prints the rows of each chunk as soon as it's read.
-fn print_rows_of(edit input: io.Reader, kinds: [Kind]) -> Outcome {
-  proved require input.position() == 0 and input.end == system.no_limit
-  proved require input.buffered().is_empty()
-
-  spec name = (old input).name
-  claim every contents: List<u8> {
-    if succeeds and io.holds(name, contents) { has_listed(result, contents, kinds) }
-  }
-
-  // No byte before a failed read is left out.
-  claim if succeeds {
-    result.stripper.position == input.position() and input.buffered().is_empty()
-  }
-
-  claim if succeeds { is_read_failure(result.read_failure) }
-  claim if fails { (fails WriteFailure) and io.write_stdout failed _ }
-
-  var lister = Lister(kinds), out = ""
-  loop {
-    invariant input.name == name and input.end == system.no_limit and input.buffered().is_empty()
-    invariant lister.kinds == kinds and lister.is_in_step() and io.printed() == lister.listed()
-    invariant lister.seen.size == input.position()
-    invariant every contents: List<u8> {
-      if io.holds(name, contents) { lister.seen.is_prefix_of(contents) }
-    }
-
-    size = input.fill(1) catch e { return finish_rows(lister, e) }
-    if size == 0 { return finish_rows(lister, none) }
-
-    out.clear()
-    lister.feed(input.buffered(), edit out)
-    input.skip(size)
-    output.write(out)
-  }
-}
-
-// Prints the row of any sequence that's cut off where reading ended.
-fn finish_rows(lister: Lister, read_failure: io.Error?) -> Outcome {
-  proved require lister.is_in_step()
-
-  var out = ""
-  lister.finish(edit out)
-  output.write(out)
-  Outcome { stripper: lister.stripper, read_failure }
-}
-
-// The list is made on one core, however large the capture is.
-fn print_rows(opened: CaptureFile?, kinds: [Kind]) -> Outcome {
-  claim never uses files except [files.read]
-  claim if fails { print_rows_of failed _ }
-  claim if succeeds { print_rows_of returned result }
-  claim every contents: List<u8> {
-    if succeeds and is_capture(opened, contents) { has_listed(result, contents, kinds) }
-  }
-
-  var input = if opened is some(found) { found.file.reader() } else { io.stdin() }
-  print_rows_of(edit input, kinds)
-}
-
 fn run(options: Options, kinds: List<Kind>?) -> u8 {
   // It opens the capture once, and prints that.
-  claim never uses Stdout except [print_text, print_rows]
+  claim never uses Stdout except [print_text, print_whole_list]
   claim capture_file.open.calls.size == 1
   claim before capture_file.open(path) { identical(path, options.file?.path()) }
   claim print_text.calls.size == Int(capture_file.open returned _ and kinds is none)
-  claim print_rows.calls.size == Int(capture_file.open returned _ and kinds is not none)
+  claim print_whole_list.calls.size == Int(capture_file.open returned _ and kinds is not none)
   claim before print_text(opened, drops_nul) {
     was_opened(opened) and drops_nul == options.drop_nul
   }
 
-  claim before print_rows(opened, chosen) {
+  claim before print_whole_list(opened, chosen) {
     was_opened(opened) and kinds is some(given) and chosen == given
   }
 
   // The report and the exit code are those of the capture that was printed.
   claim never uses Stderr except [conclude]
-  claim conclude.calls.size == Int(print_text returned _ or print_rows returned _)
+  claim conclude.calls.size == Int(print_text returned _ or print_whole_list returned _)
   claim before conclude(outcome, opened, with_counts) {
-    (print_text returned outcome or print_rows returned outcome)
+    (print_text returned outcome or print_whole_list returned outcome)
       and was_opened(opened)
       and with_counts == options.counts
   }
@@ -374,7 +280,7 @@ fn run(options: Options, kinds: List<Kind>?) -> u8 {
   }
 
   outcome = if kinds is some(wanted) {
-    print_rows(opened, wanted)
+    print_whole_list(opened, wanted)
   } else {
     print_text(opened, options.drop_nul)
   }

@@ -410,7 +410,7 @@ FailingStdin is Stdin {
 test "a read that fails leaves the rows before it, and a cut row"
     with Stdin = FailingStdin { input: "a\x1bC1\x07\x1bTcut".bytes },
       Stdout, Console = FakeStdout.new() {
-  expect print_rows(none, Kind.all).read_failure is not none
+  expect print_whole_list(none, Kind.all).read_failure is not none
   expect Stdout.out == table_of(["1|4|1|2|colour|1", "5|5|1|2|cut|Tcut"])
 }
 
