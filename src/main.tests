@@ -3,6 +3,8 @@ import system { FakeDisk, FakeEnv, FakeLog, FakeStdin, FakeStdout }
 import unix { FakeStderr }
 import server/scenarios { CommandResult, becomes_true, run_command, start_command, write_file }
 import ./model
+import ./output { WriteFailure }
+import ./text_output { large_size, pipe_chunk_size }
 
 const session = "\x1bTbuild\x07$ make\n\x1bC32\x07ok\x1bC0\x07\n"
 
@@ -417,7 +419,7 @@ test "a read that fails leaves the rows before it, and a cut row"
 test "with --drop-nul, a read that fails leaves the text before it, and no bare introducer"
     with Stdin = FailingStdin { input: "a\x00b\x1b\x00\x00".bytes },
       Stdout, Console = FakeStdout.new() {
-  expect print_text(none, true).read_failure is not none
+  expect print_whole_text(none, true).read_failure is not none
   expect Stdout.out == "ab\x1b\x00"
 }
 
