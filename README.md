@@ -130,7 +130,7 @@ instructions.
 - A line break is kept unless it's in a payload.
 - No sequence, or start of one, is left in the text.
 
-**Of the fast code** (`strip` in src/bulk.stet, `Guess.new` and `finish` in src/guessing.stet):
+**Of the fast code** (`strip` in src/bulk.stet, `Guess.new` and `settle_guess` in src/guessing.stet):
 - Copying in bulk gives the machine's text, counts and offsets, wherever the chunks are split.
 - So does stripping a chunk ahead of its turn, whatever it guessed. A guess that's turned down
   changes no count or offset.

@@ -96,7 +96,7 @@ fn Stripper.append(edit self, rest: Stripper) {
 // Reads the capture's next chunk from the buffer that the guess left, and returns where its text
 // starts and ends there. If the guess was wrong, this changes only the buffer, and returns none.
 // The chunk then has to be fetched again.
-pub fn Stripper.finish(edit self, guess: Guess, edit buffer: [u8]) -> (Size, Size)? {
+pub fn Stripper.settle_guess(edit self, guess: Guess, edit buffer: [u8]) -> (Size, Size)? {
   proved require guess.is_in(buffer)
   claim if result is some((from, to)) { from <= to <= buffer.size }
   claim if result is some((from, to)) { @follows(old self, guess.chunk, buffer[from..to]) }
@@ -139,7 +139,7 @@ pub fn Stripper.feed_with_guess(
   buffer.extend(chunk)
   guess = Guess(edit buffer, min(known_payload, chunk.size))
   proof progress.can_be_joined(Progress { text: out }, @progress([]), chunk)
-  match @finish(guess, edit buffer) {
+  match @settle_guess(guess, edit buffer) {
     some((from, to)) => out.extend(buffer[from..to])
     none => @feed(chunk, edit out)
   }

@@ -14,7 +14,7 @@ fn list(input: [u8], kinds: [Kind], chunk_sizes: [u8]) -> Text {
 
   lister.feed(input[at..], edit out)
   lister.finish(edit out)
-  model.expect_outcome(input, lister.stripper, model.strip(input).text)
+  model.expect_stripped(input, lister.stripper, model.strip(input).text)
   out
 }
 
@@ -40,11 +40,11 @@ test "a blob shows its payload however long its length is, and a cut one shows i
 }
 
 test "it matches the model, for any kinds and chunks" (
-  pieces: List<model.Piece>,
+  ingredients: List<model.Ingredient>,
   chunk_sizes: List<u8>,
   kinds: List<Kind>,
 ) {
-  expect_as_model(model.capture_of(pieces), chunk_sizes, kinds)
+  expect_as_model(model.capture_of(ingredients), chunk_sizes, kinds)
 }
 
 test "it matches the model on sessions" (seed: u32, chunk_sizes: List<u8>) {

@@ -475,10 +475,10 @@ fn as_whole_capture(options: [Text], bytes: [u8], message: Str) -> CommandResult
   CommandResult { ..whole, exit_code: 2, stderr: whole.stderr + message }
 }
 
-test "a failed read ends any capture there" (pieces: List<model.Piece>, piece_size: u8)
+test "a failed read ends any capture there" (ingredients: List<model.Ingredient>, piece_size: u8)
     with Fs, Disk, FileInfo, FileControl = FakeDisk.new() {
   options = each_output()
-  input = model.capture_of(pieces)
+  input = model.capture_of(ingredients)
   with Stdin = FailingStdin { input, piece_size: 1 + Int(piece_size) } {
     expect run_main(options) == as_whole_capture(options, input, stdin_failed)
   }

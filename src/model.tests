@@ -4,7 +4,7 @@ import random
 import ./machine { Class }
 import ./stripper { Stripper }
 
-pub data Outcome {
+pub data Stripped {
   text: List<u8> = [],
   removed: List<Int> = [0, 0, 0, 0, 0],  // cursor, colour, title, blob and other
   broken_at: List<Int> = [],
@@ -42,27 +42,27 @@ fn parse(bytes: [u8]) -> Sequence? {
   }
 }
 
-pub fn strip(capture: [u8]) -> Outcome {
-  var outcome = Outcome {}, at = 0
+pub fn strip(capture: [u8]) -> Stripped {
+  var stripped = Stripped {}, at = 0
   while at < capture.size {
     match parse(capture[at..]) {
       none => {
-        outcome.text.push(capture[at])
+        stripped.text.push(capture[at])
         at += 1
       }
       some(:whole(size)) => {
-        outcome.removed["MCTB".find(capture[at + 1]) else 4] += 1
+        stripped.removed["MCTB".find(capture[at + 1]) else 4] += 1
         at += size
       }
       some(:broken(size)) => {
-        outcome.broken_at.push(at)
+        stripped.broken_at.push(at)
         at += size
       }
-      some(:cut_off) => return Outcome { ..outcome, cut_off_at: at }
+      some(:cut_off) => return Stripped { ..stripped, cut_off_at: at }
     }
   }
 
-  outcome
+  stripped
 }
 
 // Returns what `--drop-nul` should print for this text. It drops every NUL, and then puts one back
@@ -125,7 +125,7 @@ fn show(content: [u8]) -> Text {
 }
 
 // Compares a Stripper that has read the capture, and the text that it gave, with the model.
-pub fn expect_outcome(capture: [u8], stripper: Stripper, text: [u8]) {
+pub fn expect_stripped(capture: [u8], stripper: Stripper, text: [u8]) {
   expected = strip(capture)
   expect text == expected.text
   expect Class.all.map(class => Int(stripper.removed(class))) == expected.removed
@@ -135,7 +135,7 @@ pub fn expect_outcome(capture: [u8], stripper: Stripper, text: [u8]) {
 }
 
 // Random bytes seldom make a sequence, so generated captures are made of these.
-pub type Piece =
+pub type Ingredient =
   | fragment(Fragment)
   | byte(u8)
   | run(size: u8)
@@ -155,8 +155,8 @@ pub table Fragment | text: Str {
   seventeen_digits | "99999999999999999"
 }
 
-pub fn capture_of(pieces: [Piece]) -> List<u8> {
-  pieces.flat_map(piece => match piece {
+pub fn capture_of(ingredients: [Ingredient]) -> List<u8> {
+  ingredients.flat_map(ingredient => match ingredient {
     :fragment(fragment) => copy fragment.text.bytes
     :byte(byte) => [byte]
     :run(size) => List.filled_by(size, i => u8(' ' + i % 200))

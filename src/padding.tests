@@ -54,5 +54,5 @@ test "it matches the model, and leaves nothing to strip" (seed: u32, chunk_size:
   text = model.strip(model.padded_session(seed, 3000)).text
   out = filtered(text, 1 + 4 * Int(chunk_size))
   expect out == model.without_padding(text)
-  expect model.strip(out) == model.Outcome { text: out }
+  expect model.strip(out) == model.Stripped { text: out }
 }

@@ -82,7 +82,7 @@ fn print_chunk(edit stripper: Stripper, edit buffer: [u8]) {
 fn print_guess(edit stripper: Stripper, guess: Guess, edit buffer: [u8]) -> Bool {
   proved require guess.is_in(buffer)
 
-  (from, to) = stripper.finish(guess, edit buffer) else return false
+  (from, to) = stripper.settle_guess(guess, edit buffer) else return false
   pass_on(stripper, buffer[from..to])
   true
 }

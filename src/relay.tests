@@ -21,7 +21,7 @@ fn print_plain_stdin(stripper: Stripper, chunk_size: ChunkSize, core_count: Int)
 // Compares what came of reading a capture to its end, and its text, with the model.
 fn expect_whole(capture: [u8], outcome: Outcome, text: [u8]) {
   expect outcome.read_failure is none
-  model.expect_outcome(capture, outcome.stripper, text)
+  model.expect_stripped(capture, outcome.stripper, text)
 }
 
 test "cores print a file's text in order, however they're scheduled" (seed: u32, size: u8) {
@@ -48,7 +48,7 @@ test "a file that has become shorter fails, after the text that it still has" {
   outcome = simulate(only: [], () => print_plain_file(file, 100, each(1, 2, 4), 3))
   expect outcome.read_failure == io.error("capture", :busy)
   expect Stdout.out == "one two"
-  model.expect_outcome("one \x1bC1\x07two", outcome.stripper, Stdout.out)
+  model.expect_stripped("one \x1bC1\x07two", outcome.stripper, Stdout.out)
 }
 
 test "a read that fails leaves just the text before it" {

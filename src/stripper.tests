@@ -64,11 +64,14 @@ fn expect_as_model(input: [u8], chunk_sizes: [u8]) {
   }
 
   stripper.feed(input[at..], edit out)
-  model.expect_outcome(input, stripper, out)
+  model.expect_stripped(input, stripper, out)
 }
 
-test "it matches the model, in any chunks" (pieces: List<model.Piece>, chunk_sizes: List<u8>) {
-  expect_as_model(model.capture_of(pieces), chunk_sizes)
+test "it matches the model, in any chunks" (
+  ingredients: List<model.Ingredient>,
+  chunk_sizes: List<u8>,
+) {
+  expect_as_model(model.capture_of(ingredients), chunk_sizes)
 }
 
 test "it matches the model on every short capture of the bytes that matter" {
@@ -138,7 +141,7 @@ test "blocks are stripped up to a blob, without the state machine's help" {
 fn expect_as_model_with_guesses(input: [u8], chunk_size: Int, known_payload: Size) {
   var stripper = Stripper(), out = List<u8>()
   for chunk in input.chunks(chunk_size) { stripper.feed_with_guess(chunk, edit out, known_payload) }
-  model.expect_outcome(input, stripper, out)
+  model.expect_stripped(input, stripper, out)
 }
 
 test "guessing matches the model on sessions" (seed: u32, chunk_size: u8, known_payload: u8) {
