@@ -153,14 +153,14 @@ command line and found that the capture isn't also the output:
   when reading ends are those that it found on opening the file. What was read is still reported.
 - It writes to no file but standard output and standard error.
 
-**Of `--drop-nul`** (src/padding.stet and src/printer.stet, with claims in src/unpadded.stet),
+**Of `--drop-nul`** (src/padding.stet and src/printer.stet, with claims in src/padding_spec.stet),
 wherever the text is split into chunks:
 - It takes out nothing but NULs. Every other byte is kept, unaltered and in order, and none is
   added.
 - It makes no sequence, or start of one, and the only NULs left are the single ones that prevent it.
 - A small capture gets the same report and exit code with the option as without it.
 
-**Of the list** (src/pieces.stet, src/listing.stet, src/rows.stet), for a capture of any size:
+**Of the list** (src/pieces_spec.stet, src/list_spec.stet, src/rows.stet), for a capture of any size:
 - It's exactly one row for each piece of the chosen kinds, in order and with the fields above,
   however the reads are split, unless a write fails. If a read fails, the list and the report are
   exactly those of the bytes before it.
@@ -208,7 +208,7 @@ None of these files' code runs.
 
 | File | What it has |
 |-|-|
-| src/capture.stet | What the machine makes of a whole capture |
+| src/capture_spec.stet | What the machine makes of a whole capture |
 | src/progress.stet | The same run as one value, which can be split and joined |
 | src/lookahead.stet | A bytewise model of the block code, and why it agrees with that run |
 | src/marks.stet | Why the block code's masks agree with that model |

@@ -48,7 +48,7 @@ inline fn Stripper.skip_run(edit self, bytes: [u8], text: ProofOnly<List<u8>>) -
 // `skip_run`, for a caller that looks at the run itself.
 pub inline fn Stripper.take_run(edit self, bytes: [u8]) -> Size {
   proved require @position + bytes.size <= max_position
-  claim result <= bytes.size and capture.is_run(old @mode, bytes[..result])
+  claim result <= bytes.size and capture_spec.is_run(old @mode, bytes[..result])
   claim @follows(old self, bytes[..result], if old @mode is :text { bytes[..result] } else { [] })
 
   spec before = @progress([])

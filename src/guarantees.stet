@@ -1,6 +1,6 @@
 // What users rely on, worded from README.md's format. Bytes are spelled out, and none of the
 // machine's helpers is used, so that a slip in the machine can't change these too.
-part of capture
+part of capture_spec
 
 spec fn is_class_letter(byte: u8) -> Bool { 'a' <= byte <= 'z' or 'A' <= byte <= 'Z' }
 

@@ -2,17 +2,17 @@
 import io
 import system
 import ./capture_file { CaptureFile, is_capture }
+import ./list_spec
 import ./lister { Lister }
-import ./listing
 import ./outcome { Outcome, is_outcome_of, is_read_failure, read_part }
 import ./output { WriteFailure }
-import ./pieces
+import ./pieces_spec
 import ./rows { Kind }
 
 // True if all that's been printed is the list of what was read of `contents`.
 spec fn has_listed(outcome: Outcome, contents: [u8], kinds: [Kind]) -> Bool {
   is_outcome_of(outcome, contents)
-    and io.printed() == listing.of(pieces.all_in(read_part(outcome, contents)), kinds)
+    and io.printed() == list_spec.of(pieces_spec.all_in(read_part(outcome, contents)), kinds)
 }
 
 // Prints the rows of each chunk as soon as it's read, until the input ends or a read fails.

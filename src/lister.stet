@@ -1,9 +1,9 @@
 // Runs a Stripper over a capture that arrives in chunks, and writes a row for each piece that it
 // removes. It keeps only as much of a piece as a row can show.
-import ./capture
-import ./listing
+import ./capture_spec
+import ./list_spec
 import ./machine
-import ./pieces
+import ./pieces_spec
 import ./rows { Kind, Row, max_shown }
 import ./stripper { Stripper, reads_on }
 
@@ -29,24 +29,24 @@ spec fn start_of(bytes: [u8], size: Size) -> [u8] { bytes[..min(size, bytes.size
 
 // True if all that this holds is right for `seen`. It doesn't depend on how that was split.
 pub spec fn Lister.is_in_step(self) -> Bool {
-  text = capture.text_of(@seen)
-  piece = pieces.unfinished(@seen)
+  text = capture_spec.text_of(@seen)
+  piece = pieces_spec.unfinished(@seen)
   @stripper.has_read(@seen)
-    and @line == listing.line_after(text)
-    and @column == listing.column_after(text)
+    and @line == list_spec.line_after(text)
+    and @column == list_spec.column_after(text)
     and @line <= @seen.size + 1
     and @column <= @seen.size + 1 - Int(@stripper.mode is :introduced)
     and @head == start_of(piece, head_size)
     and @payload
       == if @stripper.mode is :payload(_) {
-        start_of(listing.after_colon(piece), max_shown + 1)
+        start_of(list_spec.after_colon(piece), max_shown + 1)
       } else {
         []
       }
 }
 
 // The rows of the pieces that have ended.
-pub spec fn Lister.listed(self) -> [u8] { listing.of(pieces.ended_in(@seen), @kinds) }
+pub spec fn Lister.listed(self) -> [u8] { list_spec.of(pieces_spec.ended_in(@seen), @kinds) }
 
 pub fn Lister.new(take kinds: List<Kind>) -> Lister {
   claim result.kinds == kinds and result.seen == [] and result.is_in_step()
@@ -92,18 +92,18 @@ fn Lister.write_row(self, kind: Kind, start: Size, end: Size, edit out: Text) {
 inline fn Lister.advance(edit self, byte: u8, edit out: Text) {
   proved require @is_in_step() and @seen.size < Size.largest()
   claim @kinds == old @kinds and @seen == old @seen + [byte] and @is_in_step()
-  claim out == old out + listing.of(pieces.ended_by(old @seen, byte), @kinds)
+  claim out == old out + list_spec.of(pieces_spec.ended_by(old @seen, byte), @kinds)
 
-  proof pieces.unfinished_is_last(@seen)
-  spec ended = pieces.ended_by(@seen, byte)
+  proof pieces_spec.unfinished_is_last(@seen)
+  spec ended = pieces_spec.ended_by(@seen, byte)
   at = @stripper.position
   start = @stripper.cut_off_at() else at
   step = machine.step(@stripper.mode, byte)
-  prove at == @seen.size and start == at - pieces.unfinished(@seen).size
-  prove @stripper.mode == capture.mode_after(:text, @seen)
+  prove at == @seen.size and start == at - pieces_spec.unfinished(@seen).size
+  prove @stripper.mode == capture_spec.mode_after(:text, @seen)
   if @stripper.mode is :payload(_) and @payload.size <= max_shown { @payload.push(byte) }
 
-  proof if ended.first() is some(piece) { listing.start_is_enough(piece, @content(piece.kind)) }
+  proof if ended.first() is some(piece) { list_spec.start_is_enough(piece, @content(piece.kind)) }
 
   match step.ending {
     none => {}
@@ -111,7 +111,7 @@ inline fn Lister.advance(edit self, byte: u8, edit out: Text) {
     some(:broken) => @write_row(:broken, start, at, edit out)
   }
 
-  prove out == old out + listing.of(ended, @kinds)
+  prove out == old out + list_spec.of(ended, @kinds)
   if step.mode is :text | :introduced {
     @head.clear()
     @payload.clear()
@@ -142,30 +142,30 @@ inline fn Lister.take_run(edit self, bytes: [u8]) -> Size {
   claim @kinds == old @kinds and @listed() == (old self).listed()
 
   spec earlier = @stripper
-  spec text = capture.text_of(@seen)
-  prove earlier.mode == capture.mode_after(:text, @seen) and earlier.position == @seen.size
+  spec text = capture_spec.text_of(@seen)
+  prove earlier.mode == capture_spec.mode_after(:text, @seen) and earlier.position == @seen.size
   size = @stripper.take_run(bytes)
   run = bytes[..size]
   proof {
     reads_on(earlier, @stripper, @seen, run, if earlier.mode is :text { run } else { [] })
-    pieces.unfinished_is_last(@seen)
-    pieces.run_ends_none(@seen, run)
-    if earlier.mode is :payload(_) { listing.payload_grows(pieces.unfinished(@seen), run) }
+    pieces_spec.unfinished_is_last(@seen)
+    pieces_spec.run_ends_none(@seen, run)
+    if earlier.mode is :payload(_) { list_spec.payload_grows(pieces_spec.unfinished(@seen), run) }
   }
 
   @seen = proof_only(@seen + run)
-  prove @stripper.mode == capture.mode_after(:text, @seen)
+  prove @stripper.mode == capture_spec.mode_after(:text, @seen)
   if size == 0 { return 0 }
 
   if @stripper.mode is :payload(_) { keep(edit @payload, run, max_shown + 1) }
   if @stripper.mode is not :text {
     keep(edit @head, run, head_size)
   } else if run.find_last('\n') is some(line_feed) {
-    proof listing.column_moves(text, run, line_feed + 1)
+    proof list_spec.column_moves(text, run, line_feed + 1)
     @line += run.count(byte => byte == '\n')
     @column = size - line_feed
   } else {
-    proof listing.column_moves(text, run, 0)
+    proof list_spec.column_moves(text, run, 0)
     @column += size
   }
 
@@ -195,10 +195,10 @@ pub fn Lister.feed(edit self, chunk: [u8], edit out: Text) {
 // Adds the row of the sequence that's cut off, if there's one. The capture has to end here.
 pub fn Lister.finish(self, edit out: Text) {
   proved require @is_in_step()
-  claim out == old out + listing.of(pieces.cut_off_in(@seen), @kinds)
+  claim out == old out + list_spec.of(pieces_spec.cut_off_in(@seen), @kinds)
 
-  proof pieces.unfinished_is_last(@seen)
+  proof pieces_spec.unfinished_is_last(@seen)
   start = @stripper.cut_off_at() else return
-  proof listing.start_is_enough(pieces.piece_at(@seen, [], :cut), @content(:cut))
+  proof list_spec.start_is_enough(pieces_spec.piece_at(@seen, [], :cut), @content(:cut))
   @write_row(:cut, start, @stripper.position, edit out)
 }

@@ -1,7 +1,7 @@
 // Strips a capture on one core, a chunk at a time. relay.stet does the same on several.
 import io
 import system
-import ./capture
+import ./capture_spec
 import ./outcome { Outcome, is_read_failure, read_part }
 import ./output { WriteFailure }
 import ./printer { Printer, prints_on }
@@ -10,7 +10,7 @@ import ./stripper { Stripper, reads_on }
 // True if all that's been printed is what `first` makes of these bytes' text, and that has left it
 // as `printer`.
 pub spec fn has_printed(bytes: [u8], first: Printer, printer: Printer) -> Bool {
-  text = capture.text_of(bytes)
+  text = capture_spec.text_of(bytes)
   io.printed() == first.output_for(text) and printer == first.after(text)
 }
 
@@ -69,8 +69,8 @@ pub fn print_text_as_read(
       if io.holds(name, contents) {
         contents[..stripper.position] == contents[..earlier.position] + chunk
           and stripper.has_read(contents[..stripper.position])
-          and capture.text_of(contents[..stripper.position])
-            == capture.text_of(contents[..earlier.position]) + text
+          and capture_spec.text_of(contents[..stripper.position])
+            == capture_spec.text_of(contents[..earlier.position]) + text
       }
     } by {
       if io.holds(name, contents) {
@@ -80,14 +80,15 @@ pub fn print_text_as_read(
 
     prove every contents: List<u8> {
       if io.holds(name, contents) {
-        printer.after(text) == (old printer).after(capture.text_of(contents[..stripper.position]))
-          and (old printer).output_for(capture.text_of(contents[..stripper.position]))
-            == (old printer).output_for(capture.text_of(contents[..earlier.position]))
+        printer.after(text)
+            == (old printer).after(capture_spec.text_of(contents[..stripper.position]))
+          and (old printer).output_for(capture_spec.text_of(contents[..stripper.position]))
+            == (old printer).output_for(capture_spec.text_of(contents[..earlier.position]))
               + printer.output_for(text)
       }
     } by {
       if io.holds(name, contents) {
-        prints_on(old printer, capture.text_of(contents[..earlier.position]), text)
+        prints_on(old printer, capture_spec.text_of(contents[..earlier.position]), text)
       }
     }
 

@@ -2,11 +2,11 @@
 //
 // An introducer that's followed by a NUL is text, but it might start a sequence without that NUL.
 // So the NULs after an introducer are held back, and one is kept if it's needed to prevent that.
-part unpadded
+part padding_spec
 
 import cpu/filters
 import cpu/simd512
-import ./capture
+import ./capture_spec
 import ./machine { introducer }
 import ./stripper { Block, block_at, block_size, mask_of }
 

@@ -1,6 +1,6 @@
 // The state machine's run, in the form that suits the fast code's proofs: one value holds the text,
 // the counts and the offsets, and can start anywhere in a capture.
-import ./capture
+import ./capture_spec
 import ./machine { Class, Mode, Remaining, introducer }
 
 pub spec data Counts {
@@ -86,16 +86,17 @@ pub spec fn Progress.after(self, bytes: [u8]) -> Progress {
 
 // True if all that this holds is right for a capture of these bytes.
 pub spec fn Progress.is_that_of(self, bytes: [u8]) -> Bool {
-  @text == capture.text_of(bytes)
-    and @mode == capture.mode_after(:text, bytes)
+  @text == capture_spec.text_of(bytes)
+    and @mode == capture_spec.mode_after(:text, bytes)
     and @position == bytes.size
-    and @sequence_start == (if @mode is :text { bytes.size } else { capture.latest_start(bytes) })
+    and @sequence_start
+      == (if @mode is :text { bytes.size } else { capture_spec.latest_start(bytes) })
     and (every class: Class {
-      @removed.get(class) == capture.count_of(bytes, :removed(class))
+      @removed.get(class) == capture_spec.count_of(bytes, :removed(class))
     })
-    and @broken == capture.count_of(bytes, :broken)
+    and @broken == capture_spec.count_of(bytes, :broken)
     and (@first_broken_at is none) == (@broken == 0)
-    and (if @first_broken_at is some(offset) { offset == capture.first_broken(bytes) })
+    and (if @first_broken_at is some(offset) { offset == capture_spec.first_broken(bytes) })
 }
 
 // Adds `rest`, whose offsets count from here.

@@ -1,6 +1,6 @@
 // What the command says on standard error once it has read a capture, and its exit code.
 import io
-import ./capture
+import ./capture_spec
 import ./machine { Class }
 import ./output { WriteFailure }
 import ./stripper { Stripper }
@@ -11,33 +11,33 @@ pub spec fn report_on(bytes: [u8], with_counts: Bool) -> [u8] {
 }
 
 pub spec fn is_damaged(bytes: [u8]) -> Bool {
-  capture.count_of(bytes, :broken) > 0 or capture.mode_after(:text, bytes) is not :text
+  capture_spec.count_of(bytes, :broken) > 0 or capture_spec.mode_after(:text, bytes) is not :text
 }
 
 spec fn counts_in(bytes: [u8]) -> [u8] {
-  count_line("cursor", capture.count_of(bytes, :removed(:cursor)))
-    + count_line("colour", capture.count_of(bytes, :removed(:colour)))
-    + count_line("title", capture.count_of(bytes, :removed(:title)))
-    + count_line("blob", capture.count_of(bytes, :removed(:blob)))
-    + count_line("other", capture.count_of(bytes, :removed(:other)))
+  count_line("cursor", capture_spec.count_of(bytes, :removed(:cursor)))
+    + count_line("colour", capture_spec.count_of(bytes, :removed(:colour)))
+    + count_line("title", capture_spec.count_of(bytes, :removed(:title)))
+    + count_line("blob", capture_spec.count_of(bytes, :removed(:blob)))
+    + count_line("other", capture_spec.count_of(bytes, :removed(:other)))
 }
 
 spec fn count_line(name: [u8], count: Int) -> [u8] { name + " " + signed_decimal(count) + "\n" }
 
 spec fn broken_in(bytes: [u8]) -> [u8] {
-  count = capture.count_of(bytes, :broken)
+  count = capture_spec.count_of(bytes, :broken)
   if count == 0 { return [] }
   "seqstrip: dropped "
     + decimal_with_commas(count)
     + (if count == 1 { " broken sequence" } else { " broken sequences" })
     + ", the first at offset "
-    + signed_decimal(capture.first_broken(bytes))
+    + signed_decimal(capture_spec.first_broken(bytes))
     + "\n"
 }
 
 spec fn cut_off_in(bytes: [u8]) -> [u8] {
-  if capture.mode_after(:text, bytes) is :text { return [] }
-  offset = capture.latest_start(bytes)
+  if capture_spec.mode_after(:text, bytes) is :text { return [] }
+  offset = capture_spec.latest_start(bytes)
   "seqstrip: dropped a sequence cut off at the end: "
     + decimal_with_commas(bytes.size - offset)
     + (if bytes.size - offset == 1 { " byte" } else { " bytes" })

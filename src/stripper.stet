@@ -4,7 +4,7 @@ part bulk, blocks, marks, guessing
 import masks
 import cpu/filters
 import cpu/simd512
-import ./capture
+import ./capture_spec
 import ./lookahead { Source }
 import ./machine { Class, Kept, Mode, introducer, terminator }
 import ./progress { Counts, Progress }
@@ -57,19 +57,23 @@ pub spec fn Stripper.follows(self, earlier: Stripper, chunk: [u8], text: [u8]) -
 // True if all that this holds is right for these bytes. It doesn't depend on how they were split.
 pub spec fn Stripper.has_read(self, bytes: [u8]) -> Bool {
   opaque
-  @progress(capture.text_of(bytes)).is_that_of(bytes)
+  @progress(capture_spec.text_of(bytes)).is_that_of(bytes)
 }
 
 // Each chunk carries on from the bytes before it.
 pub proof fn reads_on(earlier: Stripper, later: Stripper, before: [u8], chunk: [u8], text: [u8]) {
   require earlier.has_read(before), later.follows(earlier, chunk, text)
   claim later.has_read(before + chunk)
-  claim capture.text_of(before + chunk) == capture.text_of(before) + text
+  claim capture_spec.text_of(before + chunk) == capture_spec.text_of(before) + text
 
-  progress.can_be_joined(Progress { text: capture.text_of(before) }, earlier.progress([]), chunk)
-  prove later.progress(capture.text_of(before) + text)
-    == earlier.progress(capture.text_of(before)).after(chunk)
-  progress.follows_the_capture(earlier.progress(capture.text_of(before)), before, chunk)
+  progress.can_be_joined(
+    Progress { text: capture_spec.text_of(before) },
+    earlier.progress([]),
+    chunk,
+  )
+  prove later.progress(capture_spec.text_of(before) + text)
+    == earlier.progress(capture_spec.text_of(before)).after(chunk)
+  progress.follows_the_capture(earlier.progress(capture_spec.text_of(before)), before, chunk)
 }
 
 pub fn Stripper.new() -> Stripper {
@@ -122,13 +126,13 @@ pub fn Stripper.feed_bytewise(edit self, chunk: [u8], edit out: List<u8>) {
   claim never panics
   claim terminates
   claim @progress(out) == (old self).progress(old out).after(chunk)
-  claim out == old out + capture.text_from(old @mode, chunk)
+  claim out == old out + capture_spec.text_from(old @mode, chunk)
   claim every before: List<u8> {
     if (old self).has_read(before) { @has_read(before + chunk) }
   }
 
   for at, byte in chunk {
-    invariant @mode == capture.mode_after(old @mode, chunk[..at])
+    invariant @mode == capture_spec.mode_after(old @mode, chunk[..at])
     invariant @progress(out).after(chunk[at..]) == (old self).progress(old out).after(chunk)
 
     // This is why it doesn't matter where a chunk ends.

@@ -58,8 +58,8 @@ proof fn block_is_packed(mode: Mode, text: [u8], at: Int, block: Block, kept: u6
   if lanes > 0 { block_is_packed(mode, text, at, block, kept, lanes - 1) }
 }
 
-// The rest is worded from the ticket and README.md. Bytes are spelled out, and none of the filter's
-// helpers is used, so that a slip in those can't change these too.
+// The rest is worded from README.md. Bytes are spelled out, and none of the filter's helpers is
+// used, so that a slip in those can't change these too.
 
 // Every other byte is still there, unaltered and in order, and nothing takes a NUL's place.
 pub proof fn only_nuls_are_dropped(text: [u8]) {
@@ -102,7 +102,7 @@ proof fn nuls_so_far_are_needed(text: [u8]) {
 
 // Dropping NULs never makes a sequence, or the start of one.
 pub proof fn no_sequence_is_made(bytes: [u8]) {
-  spec out = dropped_from(capture.text_of(bytes))
+  spec out = dropped_from(capture_spec.text_of(bytes))
   claim every i in 0..out.size {
     if out[i] == 0x1b { not would_start_sequence(out, i + 1) }
   }

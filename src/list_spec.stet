@@ -1,5 +1,5 @@
 // What `--list` should print for a capture, in terms of its bytes alone.
-import ./pieces { Piece }
+import ./pieces_spec { Piece }
 import ./rows { Kind }
 
 pub spec fn of(removed: [Piece], kinds: [Kind]) -> [u8] {

@@ -1,6 +1,6 @@
 // The pieces that the state machine removes from a whole capture, with no chunks. The list's claims
 // are stated in these terms.
-import ./capture { latest_start, mode_after, text_of }
+import ./capture_spec { latest_start, mode_after, text_of }
 import ./machine
 import ./rows { Kind }
 
@@ -53,12 +53,12 @@ pub spec fn all_in(input: [u8]) -> [Piece] { ended_in(input) + cut_off_in(input)
 
 // The list agrees with the report.
 pub proof fn are_counted(input: [u8]) {
-  claim count(all_in(input), :cursor) == capture.count_of(input, :removed(:cursor))
-  claim count(all_in(input), :colour) == capture.count_of(input, :removed(:colour))
-  claim count(all_in(input), :title) == capture.count_of(input, :removed(:title))
-  claim count(all_in(input), :blob) == capture.count_of(input, :removed(:blob))
-  claim count(all_in(input), :other) == capture.count_of(input, :removed(:other))
-  claim count(all_in(input), :broken) == capture.count_of(input, :broken)
+  claim count(all_in(input), :cursor) == capture_spec.count_of(input, :removed(:cursor))
+  claim count(all_in(input), :colour) == capture_spec.count_of(input, :removed(:colour))
+  claim count(all_in(input), :title) == capture_spec.count_of(input, :removed(:title))
+  claim count(all_in(input), :blob) == capture_spec.count_of(input, :removed(:blob))
+  claim count(all_in(input), :other) == capture_spec.count_of(input, :removed(:other))
+  claim count(all_in(input), :broken) == capture_spec.count_of(input, :broken)
   claim count(all_in(input), :cut) == Int(mode_after(:text, input) is not :text)
 
   if not input.is_empty() { are_counted(input[..input.size - 1]) }
@@ -126,7 +126,7 @@ pub proof fn unfinished_is_last(input: [u8]) {
 pub proof fn run_ends_none(before: [u8], run: [u8]) {
   spec mode = mode_after(:text, before)
 
-  require capture.is_run(mode, run)
+  require capture_spec.is_run(mode, run)
 
   claim ended_in(before + run) == ended_in(before)
   claim text_of(before + run) == text_of(before) + if mode is :text { run } else { [] }
