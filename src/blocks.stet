@@ -1,16 +1,12 @@
-// Strips 64 bytes at a time, with no branch for each sequence. A mask has a bit for each byte of a
-// block. Arithmetic on masks finds the bytes that are in sequences, and the rest are packed.
+// Strips 64 bytes at a time, with no branch for each sequence. Arithmetic on a block's masks finds
+// the bytes that are in sequences, and the rest are packed.
 part of stripper
-
-pub const block_size = 64
 
 // After this many bytes with no sequence, it's quicker to look for the next introducer and copy.
 const stretch_size = 8 * block_size
 
 // A chunk is too large for the first-level cache.
 const prefetch_distance = 1024
-
-pub type Block = [u8; block_size]
 
 // How much of a chunk was stripped, and what it held.
 data Taken { size: Size, text_size: Size, removed_by_class: [Int; 5] }
@@ -30,21 +26,6 @@ data Scan {
   titles: Size = 0,
   others: Size = 0,
   source: ProofOnly<Source>,
-}
-
-pub inline fn block_at(bytes: [u8], at: Size) -> Block {
-  proved require at + block_size <= bytes.size
-  claim every k in 0..block_size { result[k] == bytes[at + k] }
-
-  var block = [u8(0); block_size]
-  for k in 0..block_size { block[k] = bytes[at + k] }
-  block
-}
-
-pub inline fn mask_of(block: Block, byte: u8) -> u64 {
-  claim every k in 0..block_size { has_bit(result, k) == (block[k] == byte) }
-
-  masks.bitmask_x64(k => block[k] == byte)
 }
 
 // True if there's a block to read, and the byte after it, which may be a class letter.

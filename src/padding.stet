@@ -8,7 +8,7 @@ import cpu/filters
 import cpu/simd512
 import ./capture_spec
 import ./machine { introducer }
-import ./stripper { Block, block_at, block_size, mask_of }
+import ./vectors { Block, block_at, block_size, mask_of }
 
 const nul: u8 = 0
 

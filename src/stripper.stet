@@ -8,6 +8,7 @@ import ./capture_spec
 import ./lookahead { Source }
 import ./machine { Class, Kept, Mode, introducer, terminator }
 import ./progress { Counts, Progress }
+import ./vectors { Block, block_at, block_size, mask_of }
 
 const max_position = Size.largest()
 const max_list_size = 1 << 48
