@@ -32,14 +32,7 @@ inline fn Stripper.skip_run(edit self, bytes: [u8], text: ProofOnly<List<u8>>) -
     :introduced | :blob | :length(_) => {}
   }
 
-  proof {
-    if before.mode is :text { progress.text_is_copied(before, bytes, size) }
-    if before.mode is :parameters(_) { progress.parameters_are_skipped(before, bytes, size) }
-    if before.mode is :payload(remaining) {
-      progress.payload_is_skipped(before, bytes, remaining, size)
-    }
-  }
-
+  proof progress.run_is_taken(before, bytes, size)
   @position += size
   if @mode is :text { @sequence_start = @position }
   size
@@ -53,15 +46,7 @@ pub inline fn Stripper.take_run(edit self, bytes: [u8]) -> Size {
 
   spec before = @progress([])
   size = @skip_run(bytes, proof_only([]))
-  proof {
-    spec run = bytes[..size]
-    if before.mode is :text { progress.text_is_copied(before, run, size) }
-    if before.mode is :parameters(_) { progress.parameters_are_skipped(before, run, size) }
-    if before.mode is :payload(remaining) {
-      progress.payload_is_skipped(before, run, remaining, size)
-    }
-  }
-
+  proof progress.run_is_taken(before, bytes[..size], size)
   size
 }
 

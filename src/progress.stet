@@ -144,9 +144,30 @@ pub proof fn can_be_joined(earlier: Progress, progress: Progress, bytes: [u8]) {
   }
 }
 
-// The next three say what a whole run of bytes does, so that the fast code can take it at once.
+// What a whole run of text, parameters or payload does.
+pub spec fn Progress.after_run(self, run: [u8]) -> Progress {
+  require capture_spec.is_run(@mode, run)
 
-pub proof fn text_is_copied(progress: Progress, bytes: [u8], size: Int) {
+  position = @position + run.size
+  match @mode {
+    :text => Progress { ..self, text: @text + run, position, sequence_start: position }
+    :payload(remaining) => Progress { ..self, mode: :payload(remaining - run.size), position }
+    else => Progress { ..self, position }
+  }
+}
+
+// The fast code can take a run at once. The three lemmas below are its cases.
+pub proof fn run_is_taken(progress: Progress, bytes: [u8], size: Int) {
+  require 0 <= size <= bytes.size, capture_spec.is_run(progress.mode, bytes[..size])
+  require if progress.mode is :text { progress.sequence_start == progress.position }
+  claim progress.after(bytes) == progress.after_run(bytes[..size]).after(bytes[size..])
+
+  if progress.mode is :text { text_is_copied(progress, bytes, size) }
+  if progress.mode is :parameters(_) { parameters_are_skipped(progress, bytes, size) }
+  if progress.mode is :payload(remaining) { payload_is_skipped(progress, bytes, remaining, size) }
+}
+
+proof fn text_is_copied(progress: Progress, bytes: [u8], size: Int) {
   require progress.mode is :text, progress.sequence_start == progress.position
   require 0 <= size <= bytes.size, every i in 0..size { bytes[i] != introducer }
   claim progress.after(bytes)
@@ -172,7 +193,7 @@ pub proof fn parameters_are_skipped(progress: Progress, bytes: [u8], size: Int) 
   if size > 0 { parameters_are_skipped(progress, bytes, size - 1) }
 }
 
-pub proof fn payload_is_skipped(progress: Progress, bytes: [u8], remaining: Remaining, size: Int) {
+proof fn payload_is_skipped(progress: Progress, bytes: [u8], remaining: Remaining, size: Int) {
   require progress.mode == :payload(remaining), 0 <= size <= bytes.size, size < remaining
   claim progress.after(bytes)
     == Progress {
