@@ -105,7 +105,7 @@ proof fn sequence_is_removed(from: Progress, bytes: [u8], end: Int) {
     }.after(bytes[end + 1..])
 
   spec opened = from.step(bytes[0]).step(bytes[1])
-  progress.parameters_are_skipped(opened, bytes[2..], end - 2)
+  progress.run_is_taken(opened, bytes[2..], end - 2)
 }
 
 // The machine would hold the introducer back for a step, but it comes to the same.

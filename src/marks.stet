@@ -180,12 +180,7 @@ proof fn carried_marks_fit(
   spec size = marks.size
   carry_runs_through(parameters, starts, open)
 
-  prove every k in 0..block_size {
-    has_bit(obstacles, k) == lookahead.is_obstacle(has_bit(reached, k), block[k], next[k])
-  }
-
   prove every k in 0..block_size { has_bit(before_obstacle, k) == (k < size) }
-  prove every k in 0..size { not has_bit(obstacles, k) }
 
   prove every k in 0..block_size {
     if k <= size { marks.is_open_at(k) == has_bit(reached, k) }

@@ -156,53 +156,9 @@ pub spec fn Progress.after_run(self, run: [u8]) -> Progress {
   }
 }
 
-// The fast code can take a run at once. The three lemmas below are its cases.
+// The fast code can take a run at once.
 pub proof fn run_is_taken(progress: Progress, bytes: [u8], size: Int) {
   require 0 <= size <= bytes.size, capture_spec.is_run(progress.mode, bytes[..size])
   require if progress.mode is :text { progress.sequence_start == progress.position }
   claim progress.after(bytes) == progress.after_run(bytes[..size]).after(bytes[size..])
-
-  if progress.mode is :text { text_is_copied(progress, bytes, size) }
-  if progress.mode is :parameters(_) { parameters_are_skipped(progress, bytes, size) }
-  if progress.mode is :payload(remaining) { payload_is_skipped(progress, bytes, remaining, size) }
-}
-
-proof fn text_is_copied(progress: Progress, bytes: [u8], size: Int) {
-  require progress.mode is :text, progress.sequence_start == progress.position
-  require 0 <= size <= bytes.size, every i in 0..size { bytes[i] != introducer }
-  claim progress.after(bytes)
-    == Progress {
-      ..progress,
-      text: progress.text + bytes[..size],
-      position: progress.position + size,
-      sequence_start: progress.position + size,
-    }.after(bytes[size..])
-
-  decreases size
-
-  if size > 0 { text_is_copied(progress, bytes, size - 1) }
-}
-
-pub proof fn parameters_are_skipped(progress: Progress, bytes: [u8], size: Int) {
-  require progress.mode is :parameters(_)
-  require 0 <= size <= bytes.size, every i in 0..size { machine.is_parameter(bytes[i]) }
-  claim progress.after(bytes)
-    == Progress { ..progress, position: progress.position + size }.after(bytes[size..])
-  decreases size
-
-  if size > 0 { parameters_are_skipped(progress, bytes, size - 1) }
-}
-
-proof fn payload_is_skipped(progress: Progress, bytes: [u8], remaining: Remaining, size: Int) {
-  require progress.mode == :payload(remaining), 0 <= size <= bytes.size, size < remaining
-  claim progress.after(bytes)
-    == Progress {
-      ..progress,
-      mode: :payload(remaining - size),
-      position: progress.position + size,
-    }.after(bytes[size..])
-
-  decreases size
-
-  if size > 0 { payload_is_skipped(progress, bytes, remaining, size - 1) }
 }

@@ -107,15 +107,12 @@ pub proof fn cannot_be_forged(
   claim every byte in row[..row.size - 1] { byte == '\t' or 0x20 <= byte <= 0x7e }
 
   prove is_printable(escaped(content[..min(200, content.size)]))
-  prove is_printable(shown(content))
-  prove is_printable(name_of(kind))
   prove tabs_in(shown(content)) == 0 and tabs_in(name_of(kind)) == 0
   field_is_plain(offset)
   field_is_plain(size)
   field_is_plain(line)
   field_is_plain(column)
   spec numbers = field(offset) + field(size) + field(line) + field(column)
-  prove tabs_in(numbers) == 4
   prove tabs_in(numbers + name_of(kind) + "\t") == 5
   prove tabs_in(numbers + name_of(kind) + "\t" + shown(content) + "\n") == 5
 }
