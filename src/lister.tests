@@ -1,24 +1,15 @@
+import ./helpers { bytes_of, feed_in_chunks }
 import ./model
 
-// These tests write < for the introducer and > for the terminator.
-fn capture(sketch: Str) -> List<u8> { sketch.bytes.replace("<", [0x1b]).replace(">", [0x07]) }
-
-// Feeds the capture in chunks of these sizes, and then the rest of it.
 fn list(input: [u8], kinds: [Kind], chunk_sizes: [u8]) -> Text {
-  var lister = Lister(kinds), out = "", at = 0
-  for size in chunk_sizes {
-    end = min(at + size, input.size)
-    lister.feed(input[at..end], edit out)
-    at = end
-  }
-
-  lister.feed(input[at..], edit out)
+  var lister = Lister(kinds), out = ""
+  feed_in_chunks(input, chunk_sizes, chunk => lister.feed(chunk, edit out))
   lister.finish(edit out)
   model.expect_stripped(input, lister.stripper, model.strip(input).text)
   out
 }
 
-fn rows_of(sketch: Str) -> Text { list(capture(sketch), Kind.all, []).replace("\t", " ") }
+fn rows_of(sketch: Str) -> Text { list(bytes_of(sketch), Kind.all, []).replace("\t", " ") }
 
 fn expect_as_model(input: [u8], chunk_sizes: [u8], kinds: [Kind] = Kind.all) {
   expect list(input, kinds, chunk_sizes) == model.list(input, kinds.map(kind => kind.name))
@@ -52,14 +43,14 @@ test "it matches the model on sessions" (seed: u32, chunk_sizes: List<u8>) {
 }
 
 test "it matches the model on every short capture of the bytes that matter" {
-  alphabet = capture("<>BC01:\n")
+  alphabet = bytes_of("<>BC01:\n")
   for number in 0..alphabet.size.pow(5) {
     expect_as_model(List.filled_by(5, i => alphabet[(number >> (3 * i)) & 7]), [])
   }
 }
 
 test "it matches the model wherever a capture is split and wherever it ends" {
-  input = capture("a<C31>b\r\n<B12:<Tpayload>\n<<[<\n<Tlost\n<B1x<B0:<z1>z")
+  input = bytes_of("a<C31>b\r\n<B12:<Tpayload>\n<<[<\n<Tlost\n<B1x<B0:<z1>z")
   for end in 0..=input.size {
     for split in 0..=end { expect_as_model(input[..end], [u8(split)]) }
   }
@@ -69,7 +60,7 @@ test "it matches the model where each kind's content gets too long to show" {
   for size in 190..=205 {
     filler = "123456789".repeat(30)[..size]
     for sketch in ["<T{filler}>", "<z{filler}>", "<M{filler}\n", "<B{size}:{filler}"] {
-      input = capture("{sketch}<C1>{sketch}")
+      input = bytes_of("{sketch}<C1>{sketch}")
       for split in 195..=210 { expect_as_model(input, [u8(split)]) }
       expect_as_model(input[..input.size - 1], [])
     }
@@ -78,6 +69,6 @@ test "it matches the model where each kind's content gets too long to show" {
 
 test "it keeps only the start of a long piece" {
   var lister = Lister(Kind.all), out = ""
-  lister.feed(capture(each("<T", "<B", "<B99999:") + "0".repeat(10_000)), edit out)
+  lister.feed(bytes_of(each("<T", "<B", "<B99999:") + "0".repeat(10_000)), edit out)
   expect lister.head.size + lister.payload.size < 500
 }

@@ -1,9 +1,5 @@
+import ./helpers { bytes_of }
 import ./model
-
-// These tests write < for the introducer, > for the terminator and _ for a NUL.
-fn bytes_of(sketch: Str) -> List<u8> {
-  sketch.bytes.replace("<", [0x1b]).replace(">", [0x07]).replace("_", [0])
-}
 
 fn filtered(text: [u8], chunk_size: Int) -> List<u8> {
   var mode = Mode.plain, out = List<u8>()

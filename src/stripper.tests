@@ -1,12 +1,9 @@
+import ./helpers { bytes_of, feed_in_chunks }
 import ./model
-
-// Control bytes are hard to read, so these tests write < for the introducer and > for the
-// terminator.
-fn capture(sketch: Str) -> List<u8> { sketch.bytes.replace("<", [0x1b]).replace(">", [0x07]) }
 
 fn text_of(sketch: Str) -> List<u8> {
   var stripper = Stripper(), out = List<u8>()
-  stripper.feed(capture(sketch), edit out)
+  stripper.feed(bytes_of(sketch), edit out)
   out
 }
 
@@ -16,8 +13,8 @@ test "sequences are removed, and the text around them is kept" {
 }
 
 test "a terminator or an introducer that's in no sequence is kept" {
-  expect text_of("ding>") == capture("ding>")
-  expect text_of("<[31mred<\n<>") == capture("<[31mred<\n<>")
+  expect text_of("ding>") == bytes_of("ding>")
+  expect text_of("<[31mred<\n<>") == bytes_of("<[31mred<\n<>")
 }
 
 test "a line break ends a sequence that has lost its terminator, and is kept" {
@@ -29,7 +26,7 @@ test "an introducer ends a sequence that has lost its terminator, and starts ano
 }
 
 test "removing a sequence doesn't make a new one from the bytes around it" {
-  expect text_of("<<C0>Thidden>") == capture("Thidden>")
+  expect text_of("<<C0>Thidden>") == bytes_of("Thidden>")
 }
 
 test "a blob's payload is removed, whatever it holds" {
@@ -54,16 +51,9 @@ test "a sequence that's cut off isn't text" {
   expect text_of(each("a<", "a<T", "a<Tsecret", "a<B", "a<B7", "a<B7:", "a<B7:secret")) == "a"
 }
 
-// Feeds the capture in chunks of these sizes, and then the rest of it.
 fn expect_as_model(input: [u8], chunk_sizes: [u8]) {
-  var stripper = Stripper(), out = List<u8>(), at = 0
-  for size in chunk_sizes {
-    end = min(at + size, input.size)
-    stripper.feed(input[at..end], edit out)
-    at = end
-  }
-
-  stripper.feed(input[at..], edit out)
+  var stripper = Stripper(), out = List<u8>()
+  feed_in_chunks(input, chunk_sizes, chunk => stripper.feed(chunk, edit out))
   model.expect_stripped(input, stripper, out)
 }
 
@@ -75,14 +65,14 @@ test "it matches the model, in any chunks" (
 }
 
 test "it matches the model on every short capture of the bytes that matter" {
-  alphabet = capture("<>BC01:\n")
+  alphabet = bytes_of("<>BC01:\n")
   for number in 0..alphabet.size.pow(5) {
     expect_as_model(List.filled_by(5, i => alphabet[(number >> (3 * i)) & 7]), [])
   }
 }
 
 test "it matches the model wherever a capture is split and wherever it ends" {
-  input = capture("a<C31>b\r\n<B12:<Tpayload>\n<<[<Tlost\n<B1x<B0:<M>z")
+  input = bytes_of("a<C31>b\r\n<B12:<Tpayload>\n<<[<Tlost\n<B1x<B0:<M>z")
   for end in 0..=input.size {
     for split in 0..=end { expect_as_model(input[..end], [u8(split)]) }
   }
@@ -108,7 +98,7 @@ test "it matches the model with each kind of sequence at each place in a block" 
     "<M{"1".repeat(200)}\n",
   )
   for gap in 0..=2 * block_size {
-    expect_as_model(capture("<C>{"a".repeat(gap)}{middle}<M>{"b".repeat(2 * block_size)}"), [])
+    expect_as_model(bytes_of("<C>{"a".repeat(gap)}{middle}<M>{"b".repeat(2 * block_size)}"), [])
   }
 }
 
@@ -123,7 +113,7 @@ test "it matches the model with any byte after an introducer, or in parameters" 
 test "it matches the model where a long stretch of text or parameters starts and ends" {
   (opening, closing) = each(("", "<C>"), ("<T", ">"), ("<M", "\n"), ("<M", ""))
   for size in 2 * stretch_size - block_size..=2 * stretch_size + 2 * block_size {
-    expect_as_model(capture("a{opening}{"b".repeat(size)}{closing}{"c".repeat(block_size)}"), [])
+    expect_as_model(bytes_of("a{opening}{"b".repeat(size)}{closing}{"c".repeat(block_size)}"), [])
   }
 }
 
@@ -132,7 +122,7 @@ test "it matches the model on sessions" (seed: u32, chunk_sizes: List<u8>) {
 }
 
 test "blocks are stripped up to a blob, without the state machine's help" {
-  input = capture("{"<M1;2><C31>ab\r\n<Tt>><[<z>".repeat(20)}<B0:{"a".repeat(block_size)}")
+  input = bytes_of("{"<M1;2><C31>ab\r\n<Tt>><[<z>".repeat(20)}<B0:{"a".repeat(block_size)}")
   var buffer = List<u8>.filled(margin, 0) + input
   expect strip_blocks(edit buffer, margin, 0)
     == Taken { size: 500, text_size: 140, removed_by_class: [20, 20, 20, 0, 20] }
@@ -153,7 +143,7 @@ test "guessing matches the model whatever the chunk starts and ends in" {
   ending = each("", "<", "<T", "<B7:", "<M\n<C\n")
   first = each("", "[", "1:", "<")
   filler = "text<C1>".repeat(100)
-  input = capture("{opening.pad_start(1000)}{first}{filler}{ending}")
+  input = bytes_of("{opening.pad_start(1000)}{first}{filler}{ending}")
   expect_as_model_with_guesses(input, 1000, each(0, 9, 1000))
 }
 
