@@ -1,11 +1,12 @@
 import ./helpers { bytes_of, feed_in_chunks }
 import ./model
 
+// Returns the list, and checks what would be reported with it.
 fn list(input: [u8], kinds: [Kind], chunk_sizes: [u8]) -> Text {
   var lister = Lister(kinds), out = ""
   feed_in_chunks(input, chunk_sizes, chunk => lister.feed(chunk, edit out))
   lister.finish(edit out)
-  model.expect_stripped(input, lister.stripper, model.strip(input).text)
+  model.expect_counts_and_offsets(input, lister.stripper)
   out
 }
 

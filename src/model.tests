@@ -126,8 +126,13 @@ fn show(content: [u8]) -> Text {
 
 // Compares a Stripper that has read the capture, and the text that it gave, with the model.
 pub fn expect_stripped(capture: [u8], stripper: Stripper, text: [u8]) {
+  expect text == strip(capture).text
+  expect_counts_and_offsets(capture, stripper)
+}
+
+// The same, where no text was made.
+pub fn expect_counts_and_offsets(capture: [u8], stripper: Stripper) {
   expected = strip(capture)
-  expect text == expected.text
   expect Class.all.map(class => Int(stripper.removed(class))) == expected.removed
   expect stripper.broken == expected.broken_at.size
   expect stripper.first_broken_at == expected.broken_at.first()
