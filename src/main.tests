@@ -1,4 +1,5 @@
-// These tests run the real main on a simulated machine.
+// These tests run the real main on a simulated machine. They're in sections by subject: the command
+// line, the text, the report, the list, NUL padding, failed reads and failed writes.
 import system { FakeDisk, FakeEnv, FakeLog, FakeStdin, FakeStdout }
 import unix { FakeStderr }
 import server/scenarios { CommandResult, becomes_true, run_command, start_command, write_file }
@@ -15,15 +16,7 @@ fn with_tool(scene: fn()) {
 // Joins rows that are written with | between their fields.
 fn table_of(lines: [Str]) -> Text { lines.map(line => line.replace("|", "\t") + "\n").join("") }
 
-test "it strips a file, or standard input" with scenarios {
-  with_tool(() => {
-    stripped = CommandResult { stdout: "$ make\nok\n" }
-    expect run_command("session") == stripped
-    expect run_command("", input: session) == stripped
-    expect run_command("-", input: session) == stripped
-    expect run_command("") == CommandResult {}
-  })
-}
+// The command line.
 
 test "a file that's named is the capture, even if it's empty" with scenarios {
   with_tool(() => {
@@ -51,6 +44,43 @@ test "a second file is refused" with scenarios {
   })
 }
 
+test "--list refuses an unknown or empty word" with scenarios {
+  with_tool(() => {
+    message = "seqstrip: --list takes cursor, colour, title, blob, other, broken, cut or all"
+    for (kinds, word) in [("title,color", "color"), ("title,", ""), ("", "")] {
+      expect run_command("--list={kinds}", input: "\x1bTx\x07hi\n")
+        == CommandResult { exit_code: 2, stderr: "{message}, and not \"{word}\" (see --help)\n" }
+    }
+  })
+}
+
+test "--drop-nul can't be used with --list" with scenarios {
+  with_tool(() => {
+    for arguments in ["--drop-nul --list all", "--list title --drop-nul"] {
+      expect run_command(arguments, input: "a\x00\x1bTx\x07\n") == CommandResult {
+        exit_code: 2,
+        stderr: "seqstrip: --drop-nul can't be used with --list, which prints no text (see --help)\n",
+      }
+    }
+  })
+}
+
+test "--help gives --drop-nul" with scenarios {
+  with_tool(() => { expect run_command("--help").stdout.contains("--drop-nul") })
+}
+
+// The text.
+
+test "it strips a file, or standard input" with scenarios {
+  with_tool(() => {
+    stripped = CommandResult { stdout: "$ make\nok\n" }
+    expect run_command("session") == stripped
+    expect run_command("", input: session) == stripped
+    expect run_command("-", input: session) == stripped
+    expect run_command("") == CommandResult {}
+  })
+}
+
 test "text is printed as it arrives, even around a sequence that's split" with scenarios {
   with_tool(() => {
     process = start_command("")
@@ -63,6 +93,8 @@ test "text is printed as it arrives, even around a sequence that's split" with s
   })
 }
 
+// The report.
+
 test "--counts reports each class, apart from the text" with scenarios {
   with_tool(() => {
     expect run_command("--counts session") == CommandResult {
@@ -73,6 +105,16 @@ test "--counts reports each class, apart from the text" with scenarios {
     // A sequence in a payload isn't counted.
     expect run_command("-c", input: "\x1bM\x07\x1bB3:\x1bC\x07\x1bB0:\x1bm\x07")
       == CommandResult { stderr: "cursor 1\ncolour 0\ntitle 0\nblob 2\nother 1\n" }
+  })
+}
+
+test "a capture that stays as it is gets its report, and no other message" with scenarios {
+  with_tool(() => {
+    write_file("still.cap", "\x1bTbuild\x07$ make \x1bC32\x07ok\n")
+    expect run_command("--counts still.cap") == CommandResult {
+      stdout: "$ make ok\n",
+      stderr: "cursor 0\ncolour 1\ntitle 1\nblob 0\nother 0\n",
+    }
   })
 }
 
@@ -130,21 +172,7 @@ test "a damaged sequence isn't counted under its class" with scenarios {
   })
 }
 
-test "a file that can't be read ends it with 2" with scenarios {
-  with_tool(() => {
-    expect run_command("x")
-      == CommandResult { exit_code: 2, stderr: "seqstrip: \"x\": no such file or folder\n" }
-  })
-}
-
-test "a reader that goes away ends it quietly with 141" with scenarios {
-  with_tool(() => {
-    process = start_command("session")
-    process.close_output()
-    expect process.wait_for_exit(1m) == 141
-    expect process.stderr() == ""
-  })
-}
+// The list.
 
 test "--list prints a row for each removed piece, in place of the text" with scenarios {
   with_tool(() => {
@@ -262,17 +290,7 @@ test "--list reports damage that it doesn't list" with scenarios {
   })
 }
 
-test "--list refuses an unknown or empty word" with scenarios {
-  with_tool(() => {
-    message = "seqstrip: --list takes cursor, colour, title, blob, other, broken, cut or all"
-    for (kinds, word) in [("title,color", "color"), ("title,", ""), ("", "")] {
-      expect run_command("--list={kinds}", input: "\x1bTx\x07hi\n")
-        == CommandResult { exit_code: 2, stderr: "{message}, and not \"{word}\" (see --help)\n" }
-    }
-  })
-}
-
-test "a row is printed as soon as its piece has ended" with scenarios {
+test "--list prints a row as soon as its piece has ended" with scenarios {
   with_tool(() => {
     process = start_command("--list all")
     var rows = ""
@@ -292,16 +310,28 @@ test "a row is printed as soon as its piece has ended" with scenarios {
   })
 }
 
-test "--list fails as the text does, for a missing file or a reader that has left" with scenarios {
+test "--list shows a broken, a whole and a cut piece in the capture's order" with scenarios {
   with_tool(() => {
-    expect run_command("--list all x") == run_command("x")
-
-    process = start_command("--list all session")
-    process.close_output()
-    expect process.wait_for_exit(1m) == 141
-    expect process.stderr() == ""
+    expect run_command("--list all", input: "a\x1bTlost text\n\x1bC1\x07b\x1bTcut")
+      == CommandResult {
+        exit_code: 1,
+        stdout: table_of(["1|11|1|2|broken|Tlost text", "13|4|2|1|colour|1", "18|5|2|2|cut|Tcut"]),
+        stderr: "seqstrip: dropped 1 broken sequence, the first at offset 1\n"
+          + "seqstrip: dropped a sequence cut off at the end: 5 bytes from offset 18\n",
+      }
   })
 }
+
+test "--list shows a wrong length, or an ANSI ESC M before a bell, as whole" with scenarios {
+  with_tool(() => {
+    expect run_command("--list all", input: "a\x1bMkept?\x07b\n\x1bB13:abc$ rm -rf /\n")
+      == CommandResult {
+        stdout: table_of(["1|8|1|2|cursor|kept?", `11|18|2|1|blob|abc$ rm -rf /`]),
+      }
+  })
+}
+
+// NUL padding.
 
 test "--drop-nul leaves padding out of the text, which otherwise keeps it" with scenarios {
   with_tool(() => {
@@ -377,20 +407,31 @@ test "--drop-nul prints text as it arrives" with scenarios {
   })
 }
 
-test "--drop-nul can't be used with --list" with scenarios {
+test "--drop-nul leaves the one NUL that keeps a title out of the output" with scenarios {
   with_tool(() => {
-    for arguments in ["--drop-nul --list all", "--list title --drop-nul"] {
-      expect run_command(arguments, input: "a\x00\x1bTx\x07\n") == CommandResult {
-        exit_code: 2,
-        stderr: "seqstrip: --drop-nul can't be used with --list, which prints no text (see --help)\n",
-      }
-    }
+    expect run_command("--drop-nul", input: "a\x1b\x00\x00Tx\x07\x00b\n")
+      == CommandResult { stdout: "a\x1b\x00Tx\x07b\n" }
   })
 }
 
-test "--help gives --drop-nul" with scenarios {
-  with_tool(() => { expect run_command("--help").stdout.contains("--drop-nul") })
+// A capture that can't be read at all.
+
+test "a file that can't be read ends it with 2" with scenarios {
+  with_tool(() => {
+    expect run_command("x")
+      == CommandResult { exit_code: 2, stderr: "seqstrip: \"x\": no such file or folder\n" }
+  })
 }
+
+test "a folder gets only its message, with no counts" with scenarios {
+  with_tool(() => {
+    write_file("logs/a.cap", "a\x1bC1\x07b\n")
+    expect run_command("--counts logs")
+      == CommandResult { exit_code: 2, stderr: "seqstrip: \"logs\": it's a folder\n" }
+  })
+}
+
+// A read that fails partway.
 
 // Gives this input in pieces of up to `piece_size` bytes, and then fails.
 locked type FailingStdin { input: List<u8>, piece_size: Size = 1, at: Size = 0 }
@@ -407,20 +448,6 @@ FailingStdin is Stdin {
   fn read(self, _max_bytes: Int) -> Stdin.read { panic("a Reader uses read_into") }
   fn open_file(self) -> Stdin.open_file { :stream }
   fn stat_file(self) -> Stdin.stat_file { :stream }
-}
-
-test "a read that fails leaves the rows before it, and a cut row"
-    with Stdin = FailingStdin { input: "a\x1bC1\x07\x1bTcut".bytes },
-      Stdout, Console = FakeStdout.new() {
-  expect print_whole_list(none, Kind.all).read_failure is not none
-  expect Stdout.out == table_of(["1|4|1|2|colour|1", "5|5|1|2|cut|Tcut"])
-}
-
-test "with --drop-nul, a read that fails leaves the text before it, and no bare introducer"
-    with Stdin = FailingStdin { input: "a\x00b\x1b\x00\x00".bytes },
-      Stdout, Console = FakeStdout.new() {
-  expect print_whole_text(none, true).read_failure is not none
-  expect Stdout.out == "ab\x1b\x00"
 }
 
 // Runs main with any providers of Stdin and files, which a scene doesn't allow. Its `stderr` is the
@@ -443,6 +470,37 @@ fn run_main(arguments: [Text]) -> CommandResult {
 const hung_up = "a\x1bTlost text\n\x1bC1\x07b\x1bTcut"
 const stdin_failed = "seqstrip: \"standard input\": the system reported an error\n"
 
+// Tries the options for each kind of output, and no options at all.
+fn each_output() -> List<Text> {
+  each("", "-c", "-c --drop-nul", "-c --list all", "--list cut").words().map(word => "{word}")
+}
+
+// What a run should give if a read fails, with this message, after these bytes.
+fn as_whole_capture(options: [Text], bytes: [u8], message: Str) -> CommandResult {
+  if bytes.is_empty() { return CommandResult { exit_code: 2, stderr: message } }
+  whole = with Stdin = FakeStdin.new(bytes) { run_main(options) }
+  CommandResult { ..whole, exit_code: 2, stderr: whole.stderr + message }
+}
+
+// A capture of at least this size, most of which is one blob, so that it has little text or list.
+fn damaged_capture(seed: u32, size: Size) -> List<u8> {
+  concat(["\x1bTlost\n\x1bB{size}:", List<u8>.filled(size, 'x'), model.padded_session(seed, 2000)])
+}
+
+test "a read that fails leaves the rows before it, and a cut row"
+    with Stdin = FailingStdin { input: "a\x1bC1\x07\x1bTcut".bytes },
+      Stdout, Console = FakeStdout.new() {
+  expect print_whole_list(none, Kind.all).read_failure is not none
+  expect Stdout.out == table_of(["1|4|1|2|colour|1", "5|5|1|2|cut|Tcut"])
+}
+
+test "with --drop-nul, a read that fails leaves the text before it, and no bare introducer"
+    with Stdin = FailingStdin { input: "a\x00b\x1b\x00\x00".bytes },
+      Stdout, Console = FakeStdout.new() {
+  expect print_whole_text(none, true).read_failure is not none
+  expect Stdout.out == "ab\x1b\x00"
+}
+
 test "the damage before a failed read is reported"
     with Stdin = FailingStdin { input: hung_up.bytes },
       Fs, Disk, FileInfo, FileControl = FakeDisk.new() {
@@ -456,25 +514,6 @@ test "the damage before a failed read is reported"
   }
 }
 
-test "a report that can't be written after a failed read is a failed write"
-    with Stdin = FailingStdin { input: hung_up.bytes },
-      Stdout, Console = FakeStdout.new(),
-      Stderr = FakeStderr { fails: true } {
-  options = Options { file: none, counts: false, drop_nul: false, list: [] }
-  expect run(options, none) fails WriteFailure { .. }
-}
-
-fn each_output() -> List<Text> {
-  each("-c", "--", "-c --drop-nul", "-c --list all", "--list cut").words().map(word => "{word}")
-}
-
-// What a run should give if a read fails, with this message, after these bytes.
-fn as_whole_capture(options: [Text], bytes: [u8], message: Str) -> CommandResult {
-  if bytes.is_empty() { return CommandResult { exit_code: 2, stderr: message } }
-  whole = with Stdin = FakeStdin.new(bytes) { run_main(options) }
-  CommandResult { ..whole, exit_code: 2, stderr: whole.stderr + message }
-}
-
 test "a failed read ends any capture there" (ingredients: List<model.Ingredient>, piece_size: u8)
     with Fs, Disk, FileInfo, FileControl = FakeDisk.new() {
   options = each_output()
@@ -482,11 +521,6 @@ test "a failed read ends any capture there" (ingredients: List<model.Ingredient>
   with Stdin = FailingStdin { input, piece_size: 1 + Int(piece_size) } {
     expect run_main(options) == as_whole_capture(options, input, stdin_failed)
   }
-}
-
-// A capture of at least this size, most of which is one blob, so that it has little text or list.
-fn damaged_capture(seed: u32, size: Size) -> List<u8> {
-  concat(["\x1bTlost\n\x1bB{size}:", List<u8>.filled(size, 'x'), model.padded_session(seed, 2000)])
 }
 
 test "a failed read ends standard input there, once the cores have taken over"
@@ -513,43 +547,32 @@ test "a failed read ends a file there, whichever read it is"
   expect got == as_whole_capture(options, contents[..failed.args.at], message)
 }
 
-test "a wrong length, or an ANSI ESC M before a bell, makes a whole sequence" with scenarios {
+// A write that fails.
+
+test "a reader that goes away ends it quietly with 141" with scenarios {
   with_tool(() => {
-    expect run_command("--list all", input: "a\x1bMkept?\x07b\n\x1bB13:abc$ rm -rf /\n")
-      == CommandResult {
-        stdout: table_of(["1|8|1|2|cursor|kept?", `11|18|2|1|blob|abc$ rm -rf /`]),
-      }
+    process = start_command("session")
+    process.close_output()
+    expect process.wait_for_exit(1m) == 141
+    expect process.stderr() == ""
   })
 }
 
-test "--drop-nul leaves the one NUL that keeps a title out of the output" with scenarios {
+test "--list fails as the text does, for a missing file or a reader that has left" with scenarios {
   with_tool(() => {
-    expect run_command("--drop-nul", input: "a\x1b\x00\x00Tx\x07\x00b\n")
-      == CommandResult { stdout: "a\x1b\x00Tx\x07b\n" }
+    expect run_command("--list all x") == run_command("x")
+
+    process = start_command("--list all session")
+    process.close_output()
+    expect process.wait_for_exit(1m) == 141
+    expect process.stderr() == ""
   })
 }
 
-test "a capture that stays as it is gets its report, and no other message" with scenarios {
-  with_tool(() => {
-    write_file("still.cap", "\x1bTbuild\x07$ make \x1bC32\x07ok\n")
-    expect run_command("--counts still.cap") == CommandResult {
-      stdout: "$ make ok\n",
-      stderr: "cursor 0\ncolour 1\ntitle 1\nblob 0\nother 0\n",
-    }
-
-    expect run_command("--list all", input: hung_up) == CommandResult {
-      exit_code: 1,
-      stdout: table_of(["1|11|1|2|broken|Tlost text", "13|4|2|1|colour|1", "18|5|2|2|cut|Tcut"]),
-      stderr: "seqstrip: dropped 1 broken sequence, the first at offset 1\n"
-        + "seqstrip: dropped a sequence cut off at the end: 5 bytes from offset 18\n",
-    }
-  })
-}
-
-test "a folder gets only its message, with no counts" with scenarios {
-  with_tool(() => {
-    write_file("logs/a.cap", "a\x1bC1\x07b\n")
-    expect run_command("--counts logs")
-      == CommandResult { exit_code: 2, stderr: "seqstrip: \"logs\": it's a folder\n" }
-  })
+test "a report that can't be written after a failed read is a failed write"
+    with Stdin = FailingStdin { input: hung_up.bytes },
+      Stdout, Console = FakeStdout.new(),
+      Stderr = FakeStderr { fails: true } {
+  options = Options { file: none, counts: false, drop_nul: false, list: [] }
+  expect run(options, none) fails WriteFailure { .. }
 }
