@@ -2,6 +2,7 @@
 # Changes a capture while the built program, $PROGRAM, is reading it. It has to print and report
 # what it read, and then say that the capture changed, if its size or its time did.
 set -eu
+. "$(dirname "$0")/helpers.sh"
 
 changed='seqstrip: the capture changed while it was read'
 
@@ -14,7 +15,7 @@ partly_read() { { read -r _; "$PROGRAM" --counts "$@"; } < capture; }
 # These leave alone the first $kept bytes, which is further than the program has read.
 write_at() { echo more | dd of=capture bs=1 seek="$1" conv=notrunc 2> /dev/null; }
 grow() { write_at "$size"; }
-shrink() { dd of=capture bs=1 count=0 seek="$kept" 2> /dev/null; }
+shrink() { resize_capture "$kept"; }
 overwrite() { write_at "$kept"; }
 leave_hole() { shrink; grow; }
 backdate() { touch -t 201901010000 capture; }
@@ -27,17 +28,10 @@ rename() { mv capture moved; }
 remove() { rm capture; }
 replace() { rename; echo new > capture; }
 
-# Runs the command $1, and adds its exit code to what it says in the file err.
-run() {
-  code=0
-  $1 2> err || code=$?
-  echo "exit $code" >> err
-}
-
-# Runs the command $1 on a fresh capture, and $2 while the full pipe holds it back.
-run_during() {
+# Runs the command $1 on a fresh capture, and makes the change $2 as it reads.
+run_with_change() {
   cp -p original capture
-  run "$1" | { dd bs=1 count=1 2> /dev/null; $2; cat; } > got
+  run_during "$2" $1 > got
   mv err got_err
 }
 
@@ -58,19 +52,19 @@ for size in 3000000 9000000; do
   for command in by_name as_input 'by_name --drop-nul' 'as_input --list all'; do
     # It reads what's there, up to the size that the file had at first.
     for change in $changes; do
-      run_during "$command" $change
+      run_with_change "$command" $change
       head -c $size capture > still
       mv still capture
-      run "$command" > out
+      run $command > out
       { sed '$d' err; echo "$changed"; echo 'exit 2'; } > expected_err
       mv expected_err err
       compare "$command" $change
     done
 
     for change in rename remove replace; do
-      run_during "$command" $change
+      run_with_change "$command" $change
       cp original capture
-      run "$command" > out
+      run $command > out
       compare "$command" $change
     done
   done
@@ -78,7 +72,7 @@ for size in 3000000 9000000; do
   # These are read like a pipe, up to wherever they turn out to end.
   for command in open_to_write partly_read; do
     for change in grow shrink; do
-      run_during $command $change
+      run_with_change $command $change
       run $command > out
       compare $command $change
     done
@@ -87,6 +81,6 @@ done
 
 # The log is emptied, and its recorder writes on at the old offset. How much had been read varies.
 rotate() { : > capture; grow; }
-run_during 'by_name --drop-nul' rotate
+run_with_change 'by_name --drop-nul' rotate
 tail -n 2 got_err > last
 printf '%s\nexit 2\n' "$changed" | diff - last

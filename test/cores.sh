@@ -2,18 +2,14 @@
 # Gives damaged captures to the built program, $PROGRAM, at the sizes where it goes from one core to
 # several. The proofs don't follow the cores' order, so this checks all that comes out.
 set -eu
-
-# Prints the line $2, $1 times.
-repeat() { yes "$2" | head -n "$1"; }
+. "$(dirname "$0")/helpers.sh"
 
 # Each line has 32 bytes, with a whole colour, a blob and a title that the line's end breaks.
 line=$(printf 'ab\033C1\007cd\033B4:\033C\007\007ef\033Tunfinished!')
 large=$((4 << 20))
 
 expect_report() {
-  code=0
-  "$PROGRAM" --counts "$@" > out 2> err || code=$?
-  echo "exit $code" >> err
+  run "$PROGRAM" --counts "$@" > out
   cmp expected out
   diff expected_err err
 }
@@ -61,7 +57,7 @@ check $((large + 300000)) 50000 50,000
 
 # A write that fails is reported, and stops every core.
 if [ -w /dev/full ]; then
-  "$PROGRAM" capture > /dev/full 2> err && code=0 || code=$?
-  [ $code = 3 ]
-  grep -q 'the output is incomplete' err
+  run "$PROGRAM" capture > /dev/full
+  expect_exit 3
+  expect_message 'the output is incomplete'
 fi

@@ -1,28 +1,23 @@
 #!/bin/sh
 # Tests --drop-nul on the built program, $PROGRAM, with captures that go to several cores.
 set -eu
+. "$(dirname "$0")/helpers.sh"
 
-# Prints the line $2, $1 times, with a NUL for each _.
-repeat() { yes "$2" | head -n "$1" | tr _ '\000'; }
-
-# Runs the program, and adds its exit code to what it says in the file err.
-run() {
-  code=0
-  "$PROGRAM" --counts "$@" 2> err || code=$?
-  echo "exit $code" >> err
-}
+# Copies its input, with a NUL for each _.
+with_nuls() { tr _ '\000'; }
 
 # Each line has 37 bytes, so chunks end at every place in one. The capture ends in an ESC and NULs.
 lines=300000
 line=$(printf 'su_do\033C_1\007__\033B2:__\033__T\033__[\033B1_x\033_\033[_')
-{ repeat $lines "$line"; printf '\033\000\000'; } > capture
-{ repeat $lines "$(printf 'sudo\033_T\033[x\033_\033[')"; printf '\033\000'; } > expected
+text=$(printf 'sudo\033_T\033[x\033_\033[')
+{ repeat $lines "$line" | with_nuls; printf '\033\000\000'; } > capture
+{ repeat $lines "$text" | with_nuls; printf '\033\000'; } > expected
 
 # The report is the one that the capture gets without the option.
-run capture > /dev/null
+run "$PROGRAM" --counts capture > /dev/null
 mv err expected_err
 check() {
-  run --drop-nul "$@" > out
+  run "$PROGRAM" --counts --drop-nul "$@" > out
   cmp expected out
   diff expected_err err
 }
@@ -39,31 +34,27 @@ unset STET_CORES
 "$PROGRAM" out > again
 cmp out again
 
-run --drop-nul capture | head -c 1 > /dev/null
+run "$PROGRAM" --counts --drop-nul capture | head -c 1 > /dev/null
 echo 'exit 141' | diff - err
 
 if [ -w /dev/full ]; then
-  run --drop-nul capture > /dev/full
-  grep -qx 'exit 3' err
+  run "$PROGRAM" --counts --drop-nul capture > /dev/full
+  expect_exit 3
 fi
 
 # The file becomes shorter while the full pipe holds the program back, and now ends in an ESC and a
 # NUL. That's a failed read, which leaves the text before it and no bare ESC.
-run --drop-nul capture | {
-  dd bs=1 count=1 2> /dev/null
-  dd of=capture bs=1 count=0 seek=$((37 * 250000 + 20)) 2> /dev/null
-  cat
-} > out
+run_during "resize_capture $((37 * 250000 + 20))" "$PROGRAM" --counts --drop-nul capture > out
 { head -n 250000 expected; printf 'sudo\033\000'; } | cmp - out
-grep -qx 'exit 2' err
+expect_exit 2
 
-# More than 4 GiB of padding inside a word. It's a hole, so it takes no space on the disk.
+# More than 4 GiB of padding inside a word.
 hole=4300000000
 printf su > capture
-dd of=capture bs=1 count=0 seek=$((2 + hole)) 2> /dev/null
+resize_capture $((2 + hole))
 printf 'do\033Tcut' >> capture
 printf sudo > expected
-run capture > /dev/null
+run "$PROGRAM" --counts capture > /dev/null
 mv err expected_err
 grep -q "5 bytes from offset $((hole + 4))" expected_err
 check capture

@@ -2,9 +2,7 @@
 # Gives a capture of more than 4 GiB to the built program, $PROGRAM, as a file and through a pipe.
 # Checks its text, its counts and an offset that doesn't fit in 32 bits.
 set -eu
-
-# Prints the line $2, $1 times.
-repeat() { yes "$2" | head -c $(($1 * (${#2} + 1))); }
+. "$(dirname "$0")/helpers.sh"
 
 lines=10000000
 payload=4300000000
@@ -14,7 +12,7 @@ header=$(printf '\033B%s:' $payload)
 
 # The payload is a hole, so it takes no space on the disk.
 { repeat $lines "$line"; printf %s "$header"; } > capture
-dd of=capture bs=1 count=0 seek=$(($(wc -c < capture) + payload)) 2> /dev/null
+resize_capture $(($(wc -c < capture) + payload))
 { repeat $lines 'A stretch of ordinary text, with no sequences.'; printf '\033Tcut'; } >> capture
 
 {
@@ -34,7 +32,7 @@ exit 1
 END
 
 check() {
-  { "$PROGRAM" --counts "$@" 2> err || echo "exit $?" >> err; } | cksum | diff expected_sum -
+  run "$PROGRAM" --counts "$@" | cksum | diff expected_sum -
   diff expected_err err
 }
 
@@ -42,5 +40,5 @@ check capture
 cat capture | check
 
 # Every core stops when the reader goes away.
-{ "$PROGRAM" < capture || echo $? > code; } | head -c 10000000 > /dev/null
-echo 141 | diff - code
+run "$PROGRAM" < capture | head -c 10000000 > /dev/null
+expect_exit 141

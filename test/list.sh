@@ -1,16 +1,7 @@
 #!/bin/sh
 # Tests --list on the built program, $PROGRAM, with real files, pipes and devices.
 set -eu
-
-# Prints the line $2, $1 times.
-repeat() { yes "$2" | head -n "$1"; }
-
-# Runs the program, and adds its exit code to what it says in the file err.
-run() {
-  code=0
-  "$PROGRAM" "$@" 2> err || code=$?
-  echo "exit $code" >> err
-}
+. "$(dirname "$0")/helpers.sh"
 
 # A capture that's large enough for its text to go to several cores. Each line has 27 bytes.
 lines=200000
@@ -25,10 +16,10 @@ awk -v lines=$lines 'BEGIN {
 }' > expected
 
 # Files and pipes give the same rows, and the report is the one that the text gets.
-run --counts capture > /dev/null
+run "$PROGRAM" --counts capture > /dev/null
 mv err expected_err
 check() {
-  run --counts --list all "$@" | cmp expected -
+  run "$PROGRAM" --counts --list all "$@" | cmp expected -
   diff expected_err err
 }
 
@@ -36,16 +27,16 @@ check capture
 check < capture
 for block in 1000 4097 1000000; do dd if=capture bs=$block 2> /dev/null | check; done
 
-run --counts --list title capture | cmp /dev/null -
+run "$PROGRAM" --counts --list title capture | cmp /dev/null -
 diff expected_err err
 
 # These failures are reported as they are for the text.
 expect_as_text() {
-  eval "run $1"
+  eval 'run "$PROGRAM"' "$1"
   mv err expected_err
-  eval "run --list all $1"
+  eval 'run "$PROGRAM" --list all' "$1"
   diff expected_err err
-  grep -qx "exit $2" err
+  expect_exit "$2"
 }
 
 expect_as_text . 2
@@ -59,18 +50,14 @@ cmp original capture
 
 # The file becomes shorter while the full pipe holds the program back. That's a failed read, which
 # ends the capture there, so the sequence that now ends the file is cut off.
-run --list all capture | {
-  dd bs=1 count=1 2> /dev/null
-  dd of=capture bs=1 count=0 seek=$((27 * 100000 + 20)) 2> /dev/null
-  cat
-} > out
+run_during "resize_capture $((27 * 100000 + 20))" "$PROGRAM" --list all capture > out
 { head -n 300002 expected; printf '2700017\t3\t100001\t7\tcut\tTl\n'; } | cmp - out
-grep -q 'the capture changed' err
-grep -qx 'exit 2' err
+expect_message 'the capture changed'
+expect_exit 2
 
-# A size, an offset and a column that don't fit in 32 bits. Holes take no space on the disk.
+# A size, an offset and a column that don't fit in 32 bits.
 hole=4300000000
-add_hole() { dd of=capture bs=1 count=0 seek=$(($(wc -c < capture) + hole)) 2> /dev/null; }
+add_hole() { resize_capture $(($(wc -c < capture) + hole)); }
 printf '\033T' > capture
 add_hole
 printf '\007' >> capture
@@ -81,5 +68,5 @@ printf '\033Tcut' >> capture
   printf '0\t%s\t1\t1\ttitle\t%s\\...\n' $((hole + 3)) "$(repeat 200 '\x00' | tr -d '\n')"
   printf '%s\t5\t1\t%s\tcut\tTcut\n' $((2 * hole + 3)) $((hole + 1))
 } > expected
-run --list all capture | diff expected -
-grep -qx 'exit 1' err
+run "$PROGRAM" --list all capture | diff expected -
+expect_exit 1

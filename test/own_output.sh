@@ -2,6 +2,7 @@
 # Sends the output or the messages of the built program, $PROGRAM, to the capture that it's reading.
 # However the two are named, it has to refuse, and leave the capture as it was.
 set -eu
+. "$(dirname "$0")/helpers.sh"
 
 # If the program feeds on its own text, this stops it before the disk is full.
 ulimit -f 100000
@@ -24,17 +25,16 @@ ln capture hard
 # Runs the command $1 on a fresh capture. It has to exit with $2, and leave the capture equal to $3.
 check() {
   cat original > capture
-  code=0
-  eval "$1" 2> err || code=$?
-  if [ $code != "$2" ] || ! cmp "$3" capture; then
-    echo "$1, with $lines lines: expected exit code $2, and got $code: $(cat err)"
+  run eval "$1"
+  if ! (expect_exit "$2") || ! cmp "$3" capture; then
+    echo "that was with $lines lines, for: $1"
     exit 1
   fi
 }
 
 expect_refusal() {
   check "$1" 2 "$2"
-  echo 'seqstrip: the capture is also the output' | diff - err
+  printf 'seqstrip: the capture is also the output\nexit 2\n' | diff - err
 }
 
 # If its messages would go into the capture, it can't even say why it refuses.
@@ -46,8 +46,8 @@ expect_silence() {
 
 # The first size is for one core, and the second for several.
 for lines in 1 500000; do
-  { printf '\033Theader\007\n'; yes "$(printf 'a \033C1\007line')" | head -n $lines; } > original
-  yes 'a line' | head -n $lines > expected
+  { printf '\033Theader\007\n'; repeat $lines "$(printf 'a \033C1\007line')"; } > original
+  repeat $lines 'a line' > expected
 
   for way in $ways; do
     expect_refusal "$way >> capture" original
@@ -82,6 +82,6 @@ check '"$PROGRAM" --counts < /dev/null 2> /dev/null' 0 original
 # A wrong command line names no capture, so it's reported wherever standard error goes.
 for options in --wrong '--list wrong'; do
   check "by_name $options" 2 original
-  cat original err > reported
+  { cat original; sed '$d' err; } > reported
   check "by_name $options 2>> capture" 2 reported
 done

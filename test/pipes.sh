@@ -1,9 +1,10 @@
 #!/bin/sh
 # Tests the built program, $PROGRAM, on standard input that's large enough for several cores.
 set -eu
+. "$(dirname "$0")/helpers.sh"
 
-yes "$(printf 'a \033C1\007line')" | head -n 1000000 > capture
-yes 'a line' | head -n 1000000 > expected
+repeat 1000000 "$(printf 'a \033C1\007line')" > capture
+repeat 1000000 'a line' > expected
 
 # However the writer splits it, and however many cores there are.
 for cores in 1 2 3 8; do
@@ -21,5 +22,5 @@ mkfifo seen
 { cat capture; echo last; cat seen; } | "$PROGRAM" | { grep -q last; : > seen; }
 
 # It ends when its reader goes away, though its input goes on.
-yes | { "$PROGRAM" || echo $? > code; } | head -c 20000000 > /dev/null
-echo 141 | diff - code
+yes | run "$PROGRAM" | head -c 20000000 > /dev/null
+expect_exit 141
