@@ -1,11 +1,25 @@
 # seqstrip
-Strips control sequences from a captured terminal log, and prints the text that's left. It handles
-each chunk as it arrives, so a capture of any size takes only a few MB of memory.
+seqstrip makes recorded terminal sessions readable, for audits or training. Such a recording, called
+a *capture*, is full of control sequences that move the cursor, change the colour, set the title or
+carry embedded data. seqstrip removes those, and prints the text and the line breaks that are left.
+It knows one family of sequences, which The format describes, and that family isn't ANSI's. A
+capture of any size takes only a few MB of memory.
+
+## Stripping a capture
+Run these commands from the top of the project. They build the program, make a small capture, strip
+it into a text file, and show that file.
 
     stet build -o tmp/seqstrip
-    printf '\033Tbuild\007$ make \033C32\007ok\033B3:abc\n' | tmp/seqstrip --counts
+    printf '\033Tbuild\007$ make \033C32\007ok\033B3:abc\n' > tmp/session.cap
+    tmp/seqstrip tmp/session.cap > tmp/session.txt
+    cat tmp/session.txt
 
-That prints `$ make ok`, and on standard error:
+The text file holds the one line `$ make ok`.
+
+The whole command line is `seqstrip [--counts] [--drop-nul | --list KINDS] [FILE]`. The program
+reads standard input if FILE is missing or is `-`, and it prints the text as the capture arrives.
+`--drop-nul` and `--list` each have a section below. `--counts`, or `-c`, reports on standard error
+how many sequences of each class were removed. For the capture above, it reports this:
 
     cursor 0
     colour 1
@@ -13,18 +27,19 @@ That prints `$ make ok`, and on standard error:
     blob 1
     other 0
 
-`seqstrip [--counts] [--drop-nul | --list KINDS] [FILE]` reads standard input if FILE is missing or
-is `-`. It can't strip a capture in place, and refuses to run if its output is redirected to the
+The program can't strip a capture in place, and refuses to run if its output is redirected to the
 capture's own file. If standard error is redirected there, it exits with 2 and writes nothing
-anywhere. A terminal may be both. See Limits for what these checks miss.
+anywhere. A terminal may be both the input and the output. See Limits for what these checks miss.
 
+## Exit codes
 | Exit code | Meaning |
 |-|-|
-| 0 | Every sequence was whole |
-| 1 | Some were broken or cut off. The rest of the capture was still stripped and printed |
-| 2 | The command line is wrong. Or the capture couldn't be read, changed, or is also an output |
-| 3 | The text, the list or the report couldn't be written. If its reader went away, the code is 141 |
-| 102 | A thread couldn't be started, or memory ran out. The output is incomplete, with no report |
+| 0 | Every sequence was whole. |
+| 1 | Some were broken or cut off. The rest of the capture was still stripped and printed. |
+| 2 | The command line is wrong, or the capture couldn't be read, changed, or is also an output. |
+| 3 | The text, the list or the report couldn't be written. |
+| 102 | A thread couldn't be started, or memory ran out. The output is incomplete, with no report. |
+| 141 | The output's reader went away, as it does after `\| head`. |
 
 Only a capture of 4 MiB or more needs threads, and the open files that go with them. If it stops
 with 102, as it can under `ulimit -n 12` or a limit on processes, `STET_CORES=1` gets through.
@@ -103,8 +118,10 @@ A row has six fields, with tabs between them:
 - A blob's length is trusted. If it's wrongly too large, the text after the payload is dropped with
   it. That too is a whole sequence and not damage, unless the capture ends first.
 - The capture is protected only from output and messages that are redirected straight to it, where
-  the system shows that: not through a pipe, as in `seqstrip capture | tee -a capture`, or without
-  /proc. A wrong command line, or `--help`, is answered wherever they go.
+  the system shows that. So it isn't protected through a pipe, as in `seqstrip cap | tee -a cap`, or
+  on a system without /proc. Nor is it protected if the program may open too few files to look:
+  under `ulimit -n 6`, `seqstrip cap >> cap` writes into the capture. A wrong command line, or
+  `--help`, is answered wherever the output and the messages go.
 - A change that keeps both the file's size and its time is missed, and can give a mix of its old and
   new text.
 - Input must be a stream of bytes. If standard input is a socket that delivers packets, a packet
