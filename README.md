@@ -127,114 +127,72 @@ A row has six fields, with tabs between them:
 - Input must be a stream of bytes. If standard input is a socket that delivers packets, a packet
   over 4,096 bytes can be cut unnoticed.
 
-## What's proved
+## What's proved, and what's only tested
+For a capture under 4 MiB, it's proved that you get exactly its text with every sequence removed,
+and a true report of what was removed or damaged. That holds wherever the reads split the capture.
+For a capture of any size, it's proved that `--list` shows exactly what was removed. Reading the
+command line, and keeping the output out of the capture, are only tested.
+
 **For a large capture, it isn't proved that the whole text and the report are right.** Cores take
 turns at its chunks, and the proofs cover each turn, but not that the turns add up. A capture is
 *large* from 4 MiB, and otherwise *small*. With `STET_CORES=1`, a named file of any size is handled
 as a small one, though that choice isn't proved, and a long pipe on standard input is still large.
 `--list` has no such gap, at any size.
 
-The proofs of the text, the list and the report take it that the capture doesn't change as it's
-read. All the proofs rely on the claims of Stet's standard library, including those for its vector
-instructions.
+The proofs of the text, the list and the report take it that the command line was accepted, that
+the capture doesn't change as it's read, and that no write fails. All the proofs rely on the claims
+of Stet's standard library, including those for its vector instructions.
 
-**Of the one-byte-at-a-time state machine** (src/machine.stet, with claims in src/guarantees.stet):
-- Bytes outside any sequence are kept, unaltered and in order.
-- A whole sequence or blob adds no text, and is counted once, under its class.
-- One that's cut off at any point adds no text and isn't counted, and its offset is known.
-- A broken one is dropped up to the byte that breaks it, and counted as broken. The text and the
-  other counts are as if it had never been there, and the first one's offset is known.
-- A line break is kept unless it's in a payload.
-- No sequence, or start of one, is left in the text.
+### Proved
+- **The text** of a small capture, and of the first 4 MiB of a longer pipe, is exactly what a state
+  machine gives by reading one byte at a time. That machine keeps the bytes outside any sequence,
+  unaltered and in order, and every line break that isn't in a payload. It drops whole, broken and
+  cut-off sequences, and leaves no sequence, or start of one, in the text.
+- **The report** of a small capture counts each whole sequence once, under its class. It gives the
+  number of broken ones, and the offsets of the first of those and of one that's cut off. Unless a
+  read failed or the file changed, the exit code is 1 if there was such damage, and otherwise 0.
+- **`--drop-nul`** takes nothing but NULs out of a small capture's text, and makes no sequence. The
+  only NULs left are the single ones that prevent that. The report and the exit code are the same.
+- **The list** has exactly one row for each piece of the chosen kinds, in order and with the fields
+  above. The pieces never overlap, cutting them all out of the capture leaves exactly the text, and
+  they agree with the counts. No capture can forge a row or a field, or put a control byte in one.
+  The report and the exit code are those of the capture, whichever kinds are chosen.
+- **A failed read** of a small capture, or with `--list`, leaves exactly the output and the report
+  of the bytes before it, if there were any. A failed read or write, even of the report, exits with
+  2, 3 or 141, and never with 0 or 1. That the cores pass one on is only tested.
+- **A regular file** of any size only gets exit code 0 or 1 if the size and the time that are found
+  when reading ends are those that were found on opening it. What was read is reported either way.
+- **In each turn at a large capture,** a core prints the right text for one chunk, going on from
+  the state that it was handed, and hands on the right state. That chunk is the file's next bytes,
+  or what the core has just read from the pipe.
+- **The program** writes to no file but standard output and standard error. Its stripping of a chunk
+  always ends, and doesn't panic on a capture of up to 64 PiB.
 
-**Of the fast code** (`strip` in src/bulk.stet, `Guess.new` and `settle_guess` in src/guessing.stet):
-- Copying in bulk gives the machine's text, counts and offsets, wherever the chunks are split.
-- So does stripping a chunk ahead of its turn, whatever it guessed. A guess that's turned down
-  changes no count or offset.
-- It always ends, and doesn't panic on a capture of up to 64 PiB.
+### Checked on every run
+The program stops if a capture is over 64 PiB. On several cores, it also checks that each chunk of a
+file starts where the last one ended, and that the last ends at the file's size.
 
-**Of the command** (src/main.stet, src/capture_file.stet, src/report.stet), once it has accepted the
-command line and found that the capture isn't also the output:
-- For a small capture, it prints exactly the machine's text, less any NULs that `--drop-nul` leaves
-  out, however its reads are split, unless a write fails. The same goes for the first 4 MiB of a
-  longer pipe.
-- Once all of a small capture's text is printed, standard error gets exactly its counts, if they're
-  asked for, and its reports of broken and cut-off sequences. Unless a read failed or the file
-  changed, the exit code is 1 if there's such a report, or else 0. If standard error won't take
-  them, that's a failed write.
-- If a read of a small capture fails, its text and its report are exactly those of the bytes before
-  that read. The report is only left out if there were none.
-- A failed read or write exits with 2, 3 or 141, and never with 0 or 1. Which of the three it gets
-  is only tested. For a large capture, it's also only tested that the cores pass a failure on.
-- For a regular file of any size, it exits with 0 or 1 only if the size and the time that it finds
-  when reading ends are those that it found on opening the file. What was read is still reported.
-- It writes to no file but standard output and standard error.
+### Only tested
+- On a large capture, the cores take their turns in order and from the right state, so that the
+  whole text and the report are right, with or without `--drop-nul`. If a read or a write fails,
+  they all stop, and a failed read leaves the text and the report of just the bytes before it.
+  Tests try many schedules, and captures of over 4 GiB.
+- A file's size is found rightly, and so the right captures count as large.
+- The options are parsed rightly, and a capture is refused just when it's also an output.
+- Each failure gets the right message, and the right one of the codes 2, 3 and 141. That includes
+  a file that changed, and what's printed for it. Renaming or removing a file isn't a change.
+- A row doesn't wait for later input, and only the start of a long piece is kept in memory.
+- The shortcuts that make the program fast are taken most of the time.
 
-**Of `--drop-nul`** (src/padding.stet and src/printer.stet, with claims in src/padding_spec.stet),
-wherever the text is split into chunks:
-- It takes out nothing but NULs. Every other byte is kept, unaltered and in order, and none is
-  added.
-- It makes no sequence, or start of one, and the only NULs left are the single ones that prevent it.
-- A small capture gets the same report and exit code with the option as without it.
-
-**Of the list** (src/pieces_spec.stet, src/list_spec.stet, src/rows.stet), for a capture of any size:
-- It's exactly one row for each piece of the chosen kinds, in order and with the fields above,
-  however the reads are split, unless a write fails. If a read fails, the list and the report are
-  exactly those of the bytes before it.
-- The pieces never overlap, and cutting them all out of the capture leaves exactly the text.
-- Each class has as many pieces as its count, and so do the broken sequences. The report and the
-  exit code are exactly those of the capture, whichever kinds are chosen, unless a read or a write
-  fails or the file changes.
-- Whatever a piece holds, its row is one line of six fields, and no field has a control byte.
-
-**Of each core, on a large capture** (src/relay.stet):
-- Whatever it prints is the machine's text for one chunk, going on from the state that it was
-  handed, and it hands on the machine's state after that chunk. With `--drop-nul`, it drops that
-  text's NULs in the same way, and hands on whether one is being held back.
-- For a file, the chunk is the file's next bytes from that state's offset. For a pipe, it's what
-  the core has just read, and the core prints each chunk once, before it reads another.
-
-## What's checked at run time
-- On several cores, each chunk of a file starts where the last one ended, and the last ends at the
-  file's size.
-- A capture is at most 64 PiB.
-
-## What's only tested
-- Cores take their turns one at a time and in order, start from the right state, and return the
-  last one. If a read or a write fails, they all stop, and a failed read leaves the text and the
-  report of just the bytes before it. src/relay.tests tries this in many schedules, and
-  test/cores.sh and test/pipes.sh try it on the built program.
-- With `--drop-nul`, that a large capture's whole text and report are right, including a NUL
-  that's held back from one chunk to the next or to the end (src/relay.tests, test/drop_nul.sh).
-- The message for a file that changed, what's printed before it, and that renaming or removing a
-  file isn't a change (test/changes.sh).
-- That a file's size is found rightly, and so which captures count as large.
-- That a capture is refused if the output is redirected to its own file, or in silence if standard
-  error is, and that others aren't (test/own_output.sh, test/list.sh).
-- Parsing the options, telling a failed read from a failed write, and the messages for those.
-- That a row doesn't wait for later input, and that only the start of a long piece is kept.
-- That guesses are mostly right, and that blocks do most of the work. Only speed depends on these.
-- A capture of more than 4 GiB, through the built program (test/large.sh, test/list.sh,
-  test/drop_nul.sh).
-
-Tests also compare the text, the counts, the offsets and the list with a separate parser
-(src/model.tests).
-
-## How the proof of the fast code fits together
-None of these files' code runs.
-
-| File | What it has |
-|-|-|
-| src/capture_spec.stet | What the machine makes of a whole capture |
-| src/progress.stet | The same run as one value, which can be split and joined |
-| src/lookahead.stet | A bytewise model of the block code, and why it agrees with that run |
-| src/marks.stet | Why the block code's masks agree with that model |
+Tests also compare the text, the counts, the offsets and the list with a separate parser.
 
 ## Speed
+This command makes up 8 GB of logs, build output, screen redraws and blobs.
+
     stet build bench/record.stet -o tmp/record && tmp/record 8000 > tmp/capture
 
-That makes up 8 GB of logs, build output, screen redraws and blobs. These times are for stripping it
-with `--counts` and discarding the text, on four cores with AVX-512.
+These times are for stripping that capture with `--counts` and discarding the text, on four cores
+with AVX-512.
 
 | Input | Time | Memory |
 |-|-:|-:|
@@ -257,8 +215,8 @@ time, so a capture that's full of those takes about 2 s for each GB.
 
     stet build bench/main.stet -o tmp/bench && tmp/bench
 
-That times the two loops on one core, with 64 MiB captures in memory. The bulk figures include
-copying each chunk into its buffer, as a read would.
+That command times the bytewise and the bulk loop on one core, with 64 MiB captures in memory. The
+bulk figures include copying each chunk into its buffer, as a read would.
 
 | Capture | Bytewise | Bulk |
 |-|-:|-:|
@@ -269,3 +227,29 @@ copying each chunk into its buffer, as a read would.
 | A cursor move every 2 bytes of text | 0.3 GB/s | 6.7 GB/s |
 | Mostly blobs | 0.6 GB/s | 10 GB/s |
 | Only `ESC [`, over and over | 0.4 GB/s | 4.7 GB/s |
+
+## Working on the code
+`stet prove` proves the claims, and `stet test --scripts` runs the tests, along with the scripts in
+test/ that try the built program. NOTES.md has the rules that a change must keep.
+
+| Job | Files in src/ |
+|-|-|
+| The command | main, options, own_output, capture_file |
+| Printing the text | text_output, one_core, relay and turns (for several cores), printer, output |
+| Stripping | machine (the definition), stripper, bulk, blocks, guessing, vectors |
+| Dropping NULs | padding |
+| Printing the list | list_output, lister, rows |
+| Ending a run | outcome, fault, report, conclusion |
+
+The files below only specify and prove, and none of their code runs. They, the other spec functions
+and the parser in src/model.tests are kept apart from the code that they check, even where they look
+like copies of it, so that one slip can't change both.
+
+| File in src/ | What it says |
+|-|-|
+| capture_spec, guarantees | They say what the machine makes of a capture, and what that ensures. |
+| padding_spec | It says what `--drop-nul` makes of a whole text. |
+| pieces_spec, list_spec | They say which pieces are removed, and what `--list` prints for them. |
+| progress | It gives the machine's run as one value, which can be split and joined. |
+| lookahead | It models the block code a byte at a time, and shows that this agrees with that run. |
+| marks | It shows that the block code's masks agree with that model. |
